@@ -1,0 +1,73 @@
+test "titles with no titles below them are stories" {
+  menu = parse("""
+    # The kiosk in the east hall
+    - home.jpg
+    The harbor
+      The last ferry
+        - harbor/last ferry.mp4
+        ! harbor/decoy.bin
+
+      Net menders
+      - harbor/background.jpg
+    Credits
+        - credits.txt
+    """)
+  expect menu.stories.map(trail => trail.join("/"))
+    == ["The harbor/The last ferry", "The harbor/Net menders", "Credits"]
+  expect menu.entries == [
+    Entry { path: "home.jpg", owner: :menu },
+    Entry { path: "harbor/last ferry.mp4", owner: :story(0) },
+    Entry { path: "harbor/decoy.bin", owner: :decoy },
+    Entry { path: "harbor/background.jpg", owner: :menu },
+    Entry { path: "credits.txt", owner: :story(2) },
+  ]
+}
+
+test "an outline that was saved on Windows reads the same" {
+  expect parse("\u{feff}Ferry\r\n  - a.mp4\r\n") == parse("Ferry\n  - a.mp4")
+}
+
+test "a title can be repeated only in another menu" {
+  expect parse("Mill\n  Intro\nHarbor\n  Intro").stories.size == 2
+  expect parse("Mill\n  Intro\n  Intro") fails MenuError.at_line(3, :repeated_title)
+}
+
+test "unclear indentation is refused, since it could give a file to the wrong story" {
+  expect parse("Ferry\n\t- a.mp4") fails MenuError.at_line(2, :control_character)
+  expect parse("Harbor\n    Ferry\n  - a.mp4") fails MenuError.at_line(3, :uneven_indent)
+  expect parse("Ferry\n  - a.mp4\n    - b.mp4") fails MenuError.at_line(3, :below_file)
+}
+
+test "a path has to stay inside the media folder" {
+  path = each("", "/etc/passwd", "../a", "a/../b", "./a", "a//b", "a/")
+  expect parse("Ferry\n  - {path}") fails MenuError.at_line(2, :bad_path)
+}
+
+test "a menu needs a story" {
+  expect parse(each("", "# none", "- home.jpg")) fails :no_stories
+}
+
+table Content | text: Str {
+  ferry       | "Ferry"
+  mill        | "Mill"
+  file        | "- a.mp4"
+  decoy       | "! b.bin"
+}
+
+type Indent = Int where 0 <= it <= 3
+
+test "an outline that's accepted loses no file" (lines: List<(Indent, Content)>) {
+  var outline = "Intro\n", files = 0
+  for (indent, content) in lines {
+    longer = outline + " ".repeat(indent) + "{content.text}\n"
+    _ = parse(longer) catch _ { continue }
+    outline = longer
+    if content is :file | :decoy { files += 1 }
+  }
+
+  menu = parse(outline)
+  expect menu.entries.size == files
+  for entry in menu.entries {
+    if entry.owner is :story(index) { expect index < menu.stories.size }
+  }
+}
