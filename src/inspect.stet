@@ -1,0 +1,41 @@
+// Takes a survey. This is the only module that's given a media file's path.
+import file_details
+import io
+import system
+import ./menu { Menu }
+import ./mounts { Mount }
+import ./survey { FileId, FileState, Sighting, Survey }
+
+// Links are followed, as the kiosk would follow them.
+fn examine(media: Path, name: Str, mounted: [Mount]) -> FileState {
+  path = media.inside(system.decode_file_name(name)) else panic("the menu allows only plain paths")
+  metadata = file_details.metadata(path, follow: true) else fail io.error(path, :missing)
+  if metadata.kind == :folder { fail io.error(path, :is_folder) }
+  if metadata.kind != :file { fail io.error(path, :not_file) }
+
+  FileState {
+    id: FileId { device: metadata.device, inode: metadata.inode },
+    accessed: metadata.accessed.moment(),
+    changed: metadata.changed.moment(),
+    recording: mounts.recording_at(mounted, system.raw_name_bytes(io.real_path(path))),
+  }
+}
+
+// Also returns a message for each file that couldn't be examined.
+pub fn take_survey(menu: Menu, media: Path, mounted: [Mount]) -> (Survey, List<Text>) {
+  // Media files are only looked up. They're never opened or changed.
+  claim never uses files except [file_details.metadata, io.real_path]
+
+  started = Clock.now()
+  var sightings = List<Sighting>(), problems = List<Text>()
+  for entry in menu.entries {
+    state: FileState? = examine(media, entry.path, mounted) catch e {
+      problems.push_unique("{entry.path}: {e.reason}")
+      none
+    }
+
+    sightings.push(Sighting { path: entry.path, owner: entry.owner, state })
+  }
+
+  (Survey { started, finished: Clock.now(), stories: menu.stories, sightings }, problems)
+}

@@ -1,0 +1,45 @@
+import system { FakeDisk, FileTime }
+
+with Fs, Disk, FileInfo, FileControl = FakeDisk.new()
+
+fn survey_of(names: [Str]) -> (Survey, List<Text>) {
+  mounted = [
+    Mount { point: "/".bytes, recording: :daily },
+    Mount { point: "/here/media/card".bytes, recording: :frozen },
+  ]
+  take_survey(menu.parse("Ferry\n" + names.map(name => "  - {name}\n").join("")), "media", mounted)
+}
+
+test "a survey notes each file's access time, and leaves it alone" {
+  Fs.files["media/a.mp4"] = [1]
+  file_details.set_times("media/a.mp4", FileTime.from_seconds(5), FileTime.from_seconds(900))
+  for _ in 0..2 {
+    (found, problems) = survey_of(["a.mp4"])
+    expect found.sightings[0].state?.accessed == Moment.from_seconds(900)
+    expect found.recordings() == [:daily]
+    expect problems.is_empty()
+  }
+}
+
+test "a link has the identity of the file that it leads to" {
+  Fs.files["media/a.mp4"] = [1]
+  Fs.files["media/b.mp4"] = [1]
+  file_details.make_hard_link("media/a.mp4", "media/hard.mp4")
+  file_details.make_symlink("a.mp4", "media/soft.mp4")
+  ids = survey_of(["a.mp4", "hard.mp4", "soft.mp4", "b.mp4"]).0.sightings
+    .map(file => file.state?.id)
+  expect ids[0] == ids[1] and ids[0] == ids[2] and ids[0] != ids[3]
+}
+
+test "a link to another mount is judged by that mount" {
+  Fs.files["media/card/a.mp4"] = [1]
+  file_details.make_symlink("card/a.mp4", "media/a.mp4")
+  expect survey_of(["a.mp4"]).0.recordings() == [:frozen]
+}
+
+test "a file that can't be examined doesn't stop the survey" {
+  Fs.files["media/folder/a.mp4"] = [1]
+  (found, problems) = survey_of(["gone.mp4", "folder", "folder/a.mp4"])
+  expect found.sightings.map(file => file.state is none) == [true, true, false]
+  expect problems == ["gone.mp4: no such file or folder", "folder: {system.FsError.is_folder}"]
+}
