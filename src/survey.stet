@@ -1,5 +1,6 @@
 // One look at the kiosk's files. A survey holds that day's menu too, so that a later edit of the
 // menu can't change what earlier days meant.
+import json { Json }
 import ./menu { Owner, Trail }
 import ./mounts { Recording }
 
@@ -18,6 +19,12 @@ pub data Survey {
   finished: Moment,
   stories: List<Trail>,
   sightings: List<Sighting>,
+} where sightings.all(file => belongs_to_one_of(file, stories.size)), "a file's story isn't listed"
+
+Survey is Json { is_saved = true }
+
+fn belongs_to_one_of(file: Sighting, stories: Size) -> Bool {
+  if file.owner is :story(index) { index < stories } else { true }
 }
 
 pub fn Survey.recordings(self) -> List<Recording> {
