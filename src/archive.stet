@@ -5,7 +5,7 @@ import zone
 import ./survey { Survey }
 
 // Names sort by time. They have no colon, so that they can be carried on a FAT stick.
-const name_pattern = "survey-%Y-%m-%dT%H%M%S%.3fZ.json"
+const name_pattern = "survey-%Y-%m-%dT%H%M%S%.6fZ.json"
 
 pub type ArchiveError = damaged(name: Text, json.Error) | clock_behind(latest: Text)
 

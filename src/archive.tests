@@ -28,7 +28,7 @@ test "a survey is refused if the clock has gone back" {
   _lock = lock("log")
   add("log", survey_at(9))
   expect add("log", survey_at(8)) fails ArchiveError.clock_behind(
-    "survey-1970-01-01T000009.000Z.json"
+    "survey-1970-01-01T000009.000000Z.json"
   )
 }
 
@@ -39,7 +39,7 @@ test "a survey with an absurd access time can still be read" {
 }
 
 test "a damaged survey is reported" {
-  name = "survey-1970-01-01T000009.000Z.json"
+  name = "survey-1970-01-01T000009.000000Z.json"
   whole = json.encode(survey_at(9))
   Fs.write_file("log/{name}", each("", whole[..40], whole.replace(`[["Ferry"]]`, "[]")))
   expect load("log", name) fails ArchiveError.damaged(_, _)
