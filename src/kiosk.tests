@@ -1,0 +1,48 @@
+// A pretend kiosk for the other tests, whose access times move as Linux would move them.
+import time
+import ./menu
+import ./mounts { Recording }
+import ./survey { FileId, FileState, Sighting, Survey }
+
+// Day 1 is March 1, 2027, in UTC.
+pub fn on(day: Int, time_of_day: Duration = 0s) -> Moment {
+  time.Date { year: 2027, month: 2, day: 28 }.start_of_day() + 24h * day + time_of_day
+}
+
+pub data Kiosk { outline: Text, files: Map<Text, FileState> }
+
+// Every file starts out last read long ago.
+pub fn Kiosk.new(outline: Str, recording: Recording = :daily) -> Kiosk {
+  var files = Map<Text, FileState>()
+  for inode, entry in menu.parse(outline).entries {
+    id = FileId { device: 1, inode }
+    files[entry.path] = FileState { id, accessed: on(-100), changed: on(-100), recording }
+  }
+
+  Kiosk { outline, files }
+}
+
+pub fn Kiosk.file(self, path: Str) -> edit FileState {
+  @files.get(path) else panic("the kiosk has no {path}")
+}
+
+pub fn Kiosk.read(edit self, path: Str, at: Moment) {
+  edit file = @file(path)
+  is_recorded = match file.recording {
+    :every_read => true
+    :daily | :lossy => file.accessed <= file.changed or at - file.accessed >= 24h
+    :date_only | :frozen => false
+  }
+
+  if is_recorded { file.accessed = at }
+  if file.recording == :date_only { file.accessed = at.round_down(24h) }
+}
+
+pub fn Kiosk.survey(self, at: Moment) -> Survey {
+  tree = menu.parse(@outline)
+  sightings = tree.entries.map(entry => {
+    Sighting { path: entry.path, owner: entry.owner, state: @files.get(entry.path) }
+  })
+
+  Survey { started: at, finished: at, stories: tree.stories, sightings }
+}
