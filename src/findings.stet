@@ -16,7 +16,7 @@ pub table Doubt | reason: Str {
   changed       | "its files or its place in the menu changed"
   wrong_time    | "an access time doesn't fit the clock"
   hidden        | "a read on another day could hide a visit"
-  still         | "no access time moved, so the kiosk was idle or its times are frozen"
+  still         | "no read at all is on record, so the kiosk may be off or its times frozen"
 }
 
 // A time in which a read could have left no trace.

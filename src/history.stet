@@ -1,0 +1,84 @@
+// Turns a series of surveys into a verdict for each story on each day.
+import time { Date }
+import zone { Zone }
+import ./clues
+import ./findings { Doubt, Finding, Span }
+import ./menu { Trail }
+import ./survey { Survey }
+
+// A verdict holds no number, because an access time can't say how often a file was read.
+pub type Verdict = opened | unopened | unknown(Doubt)
+
+// One file's read shows that its story was opened, but it takes all of them to show that it wasn't.
+fn combine(a: Verdict, b: Verdict) -> Verdict {
+  claim (result == :opened) == (a == :opened or b == :opened)
+  claim (result == :unopened) == (a == :unopened and b == :unopened)
+
+  match (a, b) {
+    (:opened, _) | (_, :opened) => :opened
+    (:unknown(first), :unknown(second)) => if Int(first) <= Int(second) { a } else { b }
+    (:unopened, _) => b
+    (_, :unopened) => a
+  }
+}
+
+fn day_of(at: Moment, local: Zone) -> Date { local.to_local(at).date }
+
+fn days_of(span: Span, local: Zone) -> List<Date> {
+  day_of(span.from, local).through(day_of(span.to, local))
+}
+
+// What one story's own files say about each day.
+type Diary { days: Map<Date, Verdict> = Map() }
+
+fn Diary.note(edit self, days: [Date], verdict: Verdict) {
+  for day in days {
+    edit noted = @days.get_or_insert(day, verdict)
+    noted = combine(noted, verdict)
+  }
+}
+
+fn Diary.add(edit self, finding: Finding, surveyed: [Date], local: Zone) {
+  @note(surveyed, :unopened)
+  if finding.blind is some(spot) { @note(days_of(spot.span, local), :unknown(spot.doubt)) }
+  if finding.read_at is some(at) { @note([day_of(at, local)], :opened) }
+}
+
+pub type History {
+  pub readonly first_day: Date,
+  pub readonly last_day: Date,
+  pub readonly latest: Survey,
+  diaries: Map<Trail, Diary>,
+  live_days: Set<Date>,  // the days on which some file's access time is known to have moved
+}
+
+// `load` gives the surveys by position, oldest first. Only two are held in memory at a time.
+pub fn build<E>(count: Size, local: Zone, load: fn(Size) -> Survey fails E) -> History {
+  require count > 0
+
+  var latest = load(0), diaries = Map<Trail, Diary>(), live_days = Set<Date>()
+  first_day = day_of(latest.finished, local)
+  for position in 1..count {
+    next = load(position)
+    surveyed = days_of(Span { from: latest.started, to: next.finished }, local)
+    for clue in clues.between(latest, next) {
+      if clue.finding.read_at is some(at) { live_days.add(day_of(at, local)) }
+      if clue.role is :story(trail) {
+        diaries.get_or_insert(trail, Diary {}).add(clue.finding, surveyed, local)
+      }
+    }
+
+    latest = next
+  }
+
+  History { first_day, last_day: day_of(latest.started, local), latest, diaries, live_days }
+}
+
+pub fn History.verdict(self, story: Trail, day: Date) -> Verdict {
+  noted = @diaries.get(story)?.days.get(day) else return :unknown(:not_surveyed)
+  if noted == :opened { return :opened }
+  if not (@first_day < day < @last_day) { return :unknown(:not_surveyed) }
+
+  // Times that stand still only mean something on a day when others moved.
+  if @live_days.has(day) { noted } else { combine(noted, :unknown(:still)) }
+}
