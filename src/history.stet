@@ -5,6 +5,7 @@ import ./clues
 import ./findings { Doubt, Finding, Span }
 import ./menu { Trail }
 import ./survey { Survey }
+import ./sweeps { ReadLog, Sweep }
 
 // A verdict holds no number, because an access time can't say how often a file was read.
 pub type Verdict = opened | unopened | unknown(Doubt)
@@ -48,6 +49,8 @@ pub type History {
   pub readonly first_day: Date,
   pub readonly last_day: Date,
   pub readonly latest: Survey,
+  pub readonly sweeps: List<Sweep>,
+  pub readonly swept_days: Set<Date>,
   diaries: Map<Trail, Diary>,
   live_days: Set<Date>,  // the days on which some file's access time is known to have moved
 }
@@ -58,8 +61,12 @@ pub fn build<E>(count: Size, local: Zone, load: fn(Size) -> Survey fails E) -> H
 
   var latest = load(0), diaries = Map<Trail, Diary>(), live_days = Set<Date>()
   first_day = day_of(latest.finished, local)
+  var read_log = ReadLog()
+  read_log.add(latest)
+
   for position in 1..count {
     next = load(position)
+    read_log.add(next)
     surveyed = days_of(Span { from: latest.started, to: next.finished }, local)
     for clue in clues.between(latest, next) {
       if clue.finding.read_at is some(at) { live_days.add(day_of(at, local)) }
@@ -71,10 +78,17 @@ pub fn build<E>(count: Size, local: Zone, load: fn(Size) -> Survey fails E) -> H
     latest = next
   }
 
-  History { first_day, last_day: day_of(latest.started, local), latest, diaries, live_days }
+  last_day = day_of(latest.started, local)
+  sweeps = read_log.find_sweeps()
+  swept_days = Set.of(sweeps.flat_map(sweep => days_of(sweep.span, local)))
+  History { first_day, last_day, latest, sweeps, swept_days, diaries, live_days }
 }
 
 pub fn History.verdict(self, story: Trail, day: Date) -> Verdict {
+  // A day with a sweep is unknown for every story, whatever else was seen.
+  claim if @swept_days.has(day) { result == :unknown(:sweep) }
+
+  if @swept_days.has(day) { return :unknown(:sweep) }
   noted = @diaries.get(story)?.days.get(day) else return :unknown(:not_surveyed)
   if noted == :opened { return :opened }
   if not (@first_day < day < @last_day) { return :unknown(:not_surveyed) }

@@ -66,3 +66,14 @@ test "days are the museum's, and not UTC's" {
   expect ferry_days(:every_read, [("film", on(2, 16h))], local: tokyo)
     == [partial, :unknown(:hidden), :opened, :unopened, partial]
 }
+
+test "a sweep that runs past midnight and past a survey spoils both days" {
+  sweep: List<Read> = [
+    ("wheel", on(2, 23h + 50m)),
+    ("caption", on(3, 2m)),
+    ("film", on(3, 20m)),
+    ("home", on(3, 30m)),
+  ]
+  expect ferry_days(:daily, sweep)
+    == [partial, :unknown(:sweep), :unknown(:sweep), :unknown(:hidden), partial]
+}

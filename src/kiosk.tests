@@ -46,3 +46,15 @@ pub fn Kiosk.survey(self, at: Moment) -> Survey {
 
   Survey { started: at, finished: at, stories: tree.stories, sightings }
 }
+
+// The stories are titled S0, S1 and so on, and their files are named 0, 1 and so on.
+pub fn numbered_outline(stories: Int) -> Text {
+  var outline = ""
+  for number in 0..stories { outline.add("S{number}\n - {number}\n") }
+  outline
+}
+
+// Reads the files of the first `count` numbered stories in turn.
+pub fn Kiosk.read_first(edit self, count: Int, start: Moment, pause: Duration) {
+  for number in 0..count { @read("{number}", start + pause * number) }
+}

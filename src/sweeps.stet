@@ -1,0 +1,151 @@
+// Finds the reads that a backup or a scan made, and no visitor.
+//
+// Reads are split into runs wherever the kiosk fell quiet. A sign anywhere in a run condemns all of
+// it, so a sweep is caught whole even if it slows down or carries on past midnight or a survey.
+import ./findings { Span }
+import ./roles { Role }
+import ./survey { FileState, Survey }
+
+const longest_pause = 1h
+const blanket_percent = 90
+
+pub table Sign | description: Str {
+  decoy        | "a decoy was read"
+  burst        | "many stories were read in quick succession"
+  blanket      | "nearly every file that could show a read was read"
+}
+
+pub data Sweep { span: Span, sign: Sign }
+
+// A file in one role. Reads refer to it by its position, since there can be millions of them.
+type Source { path: Text, role: Role }
+type Read { at: Moment, source: Size, survey: Size }
+
+// A time in which nothing read the source. If it has no end, it lasted until the survey.
+type Unread { source: Size, since: Moment, until: Moment? = none }
+
+fn Unread.covers(self, from: Moment, to: Moment) -> Bool {
+  @since < from and if @until is some(end) { to < end } else { true }
+}
+
+type Look { at: Moment, state: FileState }
+
+// Returns the last moment at which the file may have been read.
+fn unread_since(file: FileState) -> Moment { max(file.accessed + file.recording.lag, file.changed) }
+
+pub type ReadLog {
+  sources: List<Source> = [],
+  positions: Map<Source, Size> = Map(),
+  last_looks: Map<Text, Look> = Map(),
+  unread: List<List<Unread>> = [],  // by survey
+  reads: List<Read> = [],
+}
+
+pub fn ReadLog.new() -> ReadLog { ReadLog {} }
+
+fn ReadLog.position_of(edit self, source: Source) -> Size {
+  position = @positions.get_or_insert(source, @sources.size)
+  if position == @sources.size { @sources.push(source) }
+  position
+}
+
+// This also keeps reads that prove no visit, such as those from before the first survey, since they
+// can still give a sweep away.
+pub fn ReadLog.add(edit self, survey: Survey) {
+  var unread = Set<Unread>()
+  for file in roles.assign(survey) {
+    state = file.state else continue
+    if not state.recording.shows_reads { continue }
+
+    source = @position_of(Source { path: file.path, role: file.role })
+    unread.add(Unread { source, since: unread_since(state) })
+
+    // A new file's access time is when it was made, which isn't a read.
+    (at, last_look) = (state.accessed, @last_looks.get(file.path))
+    if last_look?.state.accessed != at and state.changed < at <= survey.finished {
+      @reads.push(Read { at, source, survey: @unread.size })
+
+      // relatime records one read in a day, so this one can't have overwritten another.
+      if last_look is some(look) and at < look.at + state.recording.lag {
+        since = max(unread_since(look.state), state.changed)
+        unread.add(Unread { source, since, until: at })
+      }
+    }
+
+    @last_looks[file.path] = Look { at: survey.started, state }
+  }
+
+  @unread.push(unread.keys())
+}
+
+fn ReadLog.is_story(self, source: Size) -> Bool { @sources[source].role is :story(_) }
+fn ReadLog.is_decoy(self, source: Size) -> Bool { @sources[source].role == :decoy }
+
+fn ReadLog.count_stories(self, sources: [Size]) -> Int {
+  Set.of(sources.filter(source => @is_story(source)).map(source => @sources[source].role)).size
+}
+
+// Returns the most stories that were read in any stretch of this length.
+fn ReadLog.most_stories_within(self, run: [Read], length: Duration) -> Int {
+  var inside = Map<Role, Int>(), oldest = 0, most = 0
+  reads = run.filter(read => @is_story(read.source))
+  for read in reads {
+    inside.increment(@sources[read.source].role)
+    while read.at - reads[oldest].at > length {
+      leaving = @sources[reads[oldest].source].role
+      remaining = (inside.swap_remove(leaving) else panic("it was counted as it came in")) - 1
+      if remaining > 0 { inside[leaving] = remaining }
+      oldest += 1
+    }
+
+    most = max(most, inside.size)
+  }
+
+  most
+}
+
+// Returns the sources that a run surely left alone. That excludes any whose trace a later read may
+// have overwritten, or relatime may have hidden, which for a nightly backup can be nearly all.
+fn ReadLog.untouched_by(self, run: [Read]) -> List<Size> {
+  // The run may have begun with reads that left no trace.
+  start = run[0].at - longest_pause
+  last = run[run.size - 1]
+  gaps = @unread[last.survey].filter(gap => gap.covers(start, last.at))
+  Set.of(gaps.map(gap => gap.source)).keys()
+}
+
+// Nobody opens three stories in two seconds, or twenty in ten minutes. Half of those that could
+// show a read, in ten minutes, may be an eager visitor at a small kiosk, but it can't be trusted.
+fn ReadLog.is_burst(self, run: [Read], stories: Int) -> Bool {
+  @most_stories_within(run, 2s) >= 3
+    or @most_stories_within(run, 10m) >= stories.ceil_div(2).clamp(3, 20)
+}
+
+fn ReadLog.sign_in(self, run: [Read]) -> Sign? {
+  touched = Set.of(run.map(read => read.source)).keys()
+  if touched.any(source => @is_decoy(source)) { return :decoy }
+  if not touched.any(source => @is_story(source)) { return none }
+
+  untouched = @untouched_by(run)
+  if @is_burst(run, stories: @count_stories(touched + untouched)) { return :burst }
+
+  // Only a decoy that was left alone tells a very busy day from a slow sweep.
+  if untouched.any(source => @is_decoy(source)) { return none }
+  if touched.size * 100 >= (touched.size + untouched.size) * blanket_percent { return :blanket }
+  none
+}
+
+pub fn ReadLog.find_sweeps(self) -> List<Sweep> {
+  reads = @reads.sorted_by(read => read.at)
+  var sweeps = List<Sweep>(), first = 0
+  for last, read in reads {
+    if reads.get(last + 1) is some(next) and next.at - read.at <= longest_pause { continue }
+    if @sign_in(reads[first..last + 1]) is some(sign) {
+      sweeps.push(Sweep { span: Span { from: reads[first].at, to: read.at }, sign })
+    }
+
+    first = last + 1
+  }
+
+  sweeps
+}

@@ -1,0 +1,84 @@
+import ./kiosk { Kiosk, numbered_outline, on }
+
+// Returns the sweeps that are found if `events` gives what happens on each of days 1 and 2.
+fn sweeps_in(outline: Str, events: fn(edit Kiosk, Int)) -> List<Sweep> {
+  var kiosk = Kiosk(outline), log = ReadLog()
+  log.add(kiosk.survey(on(1)))
+  for day in 1..=2 {
+    events(edit kiosk, day)
+    log.add(kiosk.survey(on(day + 1)))
+  }
+
+  log.find_sweeps()
+}
+
+fn signs_of(outline: Str, stories_read: Int, pause: Duration) -> List<Sign> {
+  sweeps_in(outline, (kiosk, day) => if day == 1 { kiosk.read_first(stories_read, on(1), pause) })
+    .map(sweep => sweep.sign)
+}
+
+test "three stories in two seconds are a sweep, even in a large kiosk" {
+  expect signs_of(numbered_outline(100), 3, 1s) == [:burst]
+  expect signs_of(numbered_outline(100), 3, 1001ms) == []
+  expect signs_of(numbered_outline(100), 2, 0s) == []
+}
+
+test "twenty stories in ten minutes are a sweep, and so are half of a small kiosk's" {
+  expect signs_of(numbered_outline(100), 20, 30s) == [:burst]
+  expect signs_of(numbered_outline(100), 19, 30s) == []
+  expect signs_of(numbered_outline(100), 50, 32s) == []
+  expect signs_of(numbered_outline(10), 5, 2m) == [:burst]
+  expect signs_of(numbered_outline(10), 4, 2m) == []
+}
+
+test "one story that loads many files at once isn't a sweep" {
+  expect signs_of("Album\n - 0\n - 1\n - 2\n - 3\nMill\n - wheel", 4, 1ms) == []
+}
+
+test "a slow read of nine files in ten is a sweep, unless it left a decoy alone" {
+  expect signs_of(numbered_outline(10), 9, 30m) == [:blanket]
+  expect signs_of(numbered_outline(10), 8, 30m) == []
+  expect signs_of(numbered_outline(20) + "! decoy", 20, 30m) == []
+}
+
+test "a read of a decoy is a sweep" { expect signs_of("! 0\nMill\n - wheel", 1, 0s) == [:decoy] }
+
+test "a nightly backup is caught when relatime records only its last read" {
+  sweeps = sweeps_in(numbered_outline(10), (kiosk, day) => {
+    if day == 1 {
+      kiosk.read_first(10, on(1, 2h), 1m)
+    } else {
+      kiosk.read_first(10, on(2, 111m), 2m)
+    }
+  })
+
+  expect sweeps.map(sweep => sweep.span)
+    == [Span { from: on(1, 2h), to: on(1, 129m) }, Span { from: on(2, 129m), to: on(2, 129m) }]
+}
+
+test "a backup is caught when relatime records it only for the stories that nobody opened" {
+  sweeps = sweeps_in(numbered_outline(10), (kiosk, day) => if day == 1 {
+    kiosk.read_first(8, on(1, 10h), 30m)
+    kiosk.read_first(10, on(1, 23h), 1m)
+  })
+
+  expect sweeps.map(sweep => sweep.span.from) == [on(1, 23h + 8m)]
+}
+
+test "installing new files isn't a sweep" {
+  sweeps = sweeps_in(numbered_outline(10), (kiosk, day) => {
+    for _, edit file in kiosk.files { (file.accessed, file.changed) = (on(day), on(day)) }
+  })
+
+  expect sweeps.is_empty()
+}
+
+test "a backup is caught when visitors have overwritten most of its traces" {
+  sweeps = sweeps_in(numbered_outline(10), (kiosk, day) => if day == 1 {
+    for _, edit file in kiosk.files { file.recording = :every_read }
+    kiosk.read_first(10, on(1, 2h), 1m)
+    kiosk.read_first(9, on(1, 10h), 61m)
+  })
+
+  expect sweeps.map(sweep => sweep.span.from) == [on(1, 2h + 9m)]
+}
