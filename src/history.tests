@@ -77,3 +77,124 @@ test "a sweep that runs past midnight and past a survey spoils both days" {
   expect ferry_days(:daily, sweep)
     == [partial, :unknown(:sweep), :unknown(:sweep), :unknown(:hidden), partial]
 }
+
+// The rest of this file plays out what really happens at a kiosk, and holds the verdicts to that.
+table Story | title: Str | files: Str {
+  ferry     | "Ferry"    | "film map"
+  mill      | "Mill"     | "wheel map"
+  nets      | "Nets"     | "nets"
+  town      | "Town"     | "map"
+}
+
+type Minutes = Int where 0 <= it <= 2000
+
+type Event =
+  | visit(Story)
+  | wait(Minutes)
+  | next_day  // a day passes, and a survey is taken
+  | survey
+  | backup
+  | replace_file(Story)
+  | remount(Recording)
+  | toggle_loan  // the story Mill starts or stops showing Ferry's film as well
+
+type World {
+  kiosk: Kiosk,
+  now: Moment,
+  is_film_lent: Bool = false,
+  surveys: List<Survey> = [],
+  visits: Set<(Story, Date)> = Set(),
+}
+
+fn files_of(story: Story, is_film_lent: Bool) -> List<Text> {
+  var files: List<Text> = story.files.words().map(name => "{name}")
+  if story == :mill and is_film_lent { files.push("film") }
+  files
+}
+
+fn outline_of(is_film_lent: Bool) -> Text {
+  var text = "- home\n"
+  for story in Story.all {
+    text.add("{story.title}\n")
+    for name in files_of(story, is_film_lent) { text.add(" - {name}\n") }
+  }
+
+  text
+}
+
+fn World.take_survey(edit self) { @surveys.push(@kiosk.survey(@now)) }
+
+// A survey follows each change of the mount or the menu, since no program could notice one that was
+// made and undone between two surveys.
+fn World.play(edit self, event: Event) {
+  @now += 1s
+  match event {
+    :visit(story) => {
+      @kiosk.read("home", @now)
+      for name in files_of(story, @is_film_lent) { @kiosk.read(name, @now) }
+      @visits.add((story, time.date(@now)))
+    }
+    :wait(minutes) => @now += 1m * minutes
+    :next_day => @now += 24h
+    :survey => {}
+    :backup => for name in @kiosk.files.keys() { @kiosk.read(name, @now) }
+    :replace_file(story) => {
+      edit file = @kiosk.file(files_of(story, false)[0])
+      (file.accessed, file.changed) = (@now, @now)
+    }
+    :remount(recording) => for _, edit file in @kiosk.files { file.recording = recording }
+    :toggle_loan => {
+      @is_film_lent = not @is_film_lent
+      @kiosk.outline = outline_of(@is_film_lent)
+    }
+  }
+
+  if event is :next_day | :survey | :remount(_) | :toggle_loan { @take_survey() }
+}
+
+fn expect_true_verdicts(is_strict: Bool, events: [Event]) {
+  kiosk = Kiosk(outline_of(false), if is_strict { :every_read } else { :daily })
+  var world = World { kiosk, now: on(1) }
+  for event in events { world.play(event) }
+  world.play(:next_day)
+
+  history = build(world.surveys.size, Zone.new_utc(), position => world.surveys[position])
+  for day in time.date(on(0)).through(time.date(world.now + 24h)) {
+    for story in Story.all {
+      match history.verdict([story.title], day) {
+        :opened => expect world.visits.has((story, day))
+        :unopened => expect not world.visits.has((story, day))
+        :unknown(_) => {}
+      }
+    }
+  }
+}
+
+test "no verdict contradicts what visitors really did" (is_strict: Bool, events: List<Event>) {
+  expect_true_verdicts(is_strict, events)
+}
+
+test "a backup that relatime half hid is caught after a remount" {
+  last = each(Event.survey, Event.visit(:town))
+  expect_true_verdicts(false, [
+    :visit(:mill),
+    :survey,
+    :wait(90),
+    :backup,
+    :remount(:every_read),
+    last,
+  ])
+}
+
+test "a backup is caught after one of its access times was set back" {
+  expect_true_verdicts(true, [
+    :survey,
+    :wait(90),
+    :backup,
+    :survey,
+    :visit(:town),
+    :remount(:date_only),
+    :visit(:nets),
+    :remount(:every_read),
+  ])
+}

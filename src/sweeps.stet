@@ -28,10 +28,22 @@ fn Unread.covers(self, from: Moment, to: Moment) -> Bool {
   @since < from and if @until is some(end) { to < end } else { true }
 }
 
-type Look { at: Moment, state: FileState }
+// What the survey at `at` saw of a file. Nothing read the file after `unread_since`.
+type Look { at: Moment, accessed: Moment, lag: Duration, unread_since: Moment }
 
-// Returns the last moment at which the file may have been read.
-fn unread_since(file: FileState) -> Moment { max(file.accessed + file.recording.lag, file.changed) }
+fn Look.new(at: Moment, file: FileState, before: Look?) -> Look {
+  var hidden_until = file.accessed + file.recording.lag
+
+  // The disk may have been remounted since the read, or the access time may have been set back.
+  if before is some(look) {
+    has_advanced = file.accessed > look.accessed
+    earlier_limit = if has_advanced { file.accessed + look.lag } else { look.unread_since }
+    hidden_until = max(hidden_until, earlier_limit)
+  }
+
+  unread_since = max(hidden_until, file.changed)
+  Look { at, accessed: file.accessed, lag: file.recording.lag, unread_since }
+}
 
 pub type ReadLog {
   sources: List<Source> = [],
@@ -52,30 +64,31 @@ fn ReadLog.position_of(edit self, source: Source) -> Size {
 // This also keeps reads that prove no visit, such as those from before the first survey, since they
 // can still give a sweep away.
 pub fn ReadLog.add(edit self, survey: Survey) {
-  var unread = Set<Unread>()
-  for file in roles.assign(survey) {
+  var unread = List<Unread>()
+  for file in Set.of(roles.assign(survey)) {
     state = file.state else continue
     if not state.recording.shows_reads { continue }
 
     source = @position_of(Source { path: file.path, role: file.role })
-    unread.add(Unread { source, since: unread_since(state) })
+    last_look = @last_looks.get(file.path)
+    look = Look(survey.started, state, last_look)
+    unread.push(Unread { source, since: look.unread_since })
 
     // A new file's access time is when it was made, which isn't a read.
-    (at, last_look) = (state.accessed, @last_looks.get(file.path))
-    if last_look?.state.accessed != at and state.changed < at <= survey.finished {
+    at = state.accessed
+    if last_look?.accessed != at and state.changed < at <= survey.finished {
       @reads.push(Read { at, source, survey: @unread.size })
 
-      // relatime records one read in a day, so this one can't have overwritten another.
-      if last_look is some(look) and at < look.at + state.recording.lag {
-        since = max(unread_since(look.state), state.changed)
-        unread.add(Unread { source, since, until: at })
+      // relatime records one read in a day, so one this soon can't have overwritten another.
+      if last_look is some(before) and at < before.at + min(before.lag, look.lag) {
+        unread.push(Unread { source, since: max(before.unread_since, state.changed), until: at })
       }
     }
 
-    @last_looks[file.path] = Look { at: survey.started, state }
+    @last_looks[file.path] = look
   }
 
-  @unread.push(unread.keys())
+  @unread.push(unread)
 }
 
 fn ReadLog.is_story(self, source: Size) -> Bool { @sources[source].role is :story(_) }

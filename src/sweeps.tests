@@ -1,8 +1,13 @@
 import ./kiosk { Kiosk, numbered_outline, on }
+import ./mounts { Recording }
 
 // Returns the sweeps that are found if `events` gives what happens on each of days 1 and 2.
-fn sweeps_in(outline: Str, events: fn(edit Kiosk, Int)) -> List<Sweep> {
-  var kiosk = Kiosk(outline), log = ReadLog()
+fn sweeps_in(
+  outline: Str,
+  recording: Recording = :daily,
+  events: fn(edit Kiosk, Int),
+) -> List<Sweep> {
+  var kiosk = Kiosk(outline, recording), log = ReadLog()
   log.add(kiosk.survey(on(1)))
   for day in 1..=2 {
     events(edit kiosk, day)
@@ -74,8 +79,7 @@ test "installing new files isn't a sweep" {
 }
 
 test "a backup is caught when visitors have overwritten most of its traces" {
-  sweeps = sweeps_in(numbered_outline(10), (kiosk, day) => if day == 1 {
-    for _, edit file in kiosk.files { file.recording = :every_read }
+  sweeps = sweeps_in(numbered_outline(10), :every_read, (kiosk, day) => if day == 1 {
     kiosk.read_first(10, on(1, 2h), 1m)
     kiosk.read_first(9, on(1, 10h), 61m)
   })
