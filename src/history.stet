@@ -5,7 +5,7 @@ import ./clues
 import ./findings { Doubt, Finding, Span }
 import ./menu { Trail }
 import ./survey { Survey }
-import ./sweeps { ReadLog, Sweep }
+import ./sweeps { ReadLog, Sign, Sweep }
 
 // A verdict holds no number, because an access time can't say how often a file was read.
 pub type Verdict = opened | unopened | unknown(Doubt)
@@ -29,6 +29,16 @@ fn days_of(span: Span, local: Zone) -> List<Date> {
   day_of(span.from, local).through(day_of(span.to, local))
 }
 
+// Gives each day the surest sign that it has.
+fn days_swept_by(sweeps: [Sweep], local: Zone) -> Map<Date, Sign> {
+  var days = Map<Date, Sign>()
+  for sweep in sweeps.sorted_by(sweep => Int(sweep.sign)) {
+    for day in days_of(sweep.span, local) { _ = days.get_or_insert(day, sweep.sign) }
+  }
+
+  days
+}
+
 // What one story's own files say about each day.
 type Diary { days: Map<Date, Verdict> = Map() }
 
@@ -49,10 +59,9 @@ pub type History {
   pub readonly first_day: Date,
   pub readonly last_day: Date,
   pub readonly latest: Survey,
-  pub readonly sweeps: List<Sweep>,
-  pub readonly swept_days: Set<Date>,
+  pub readonly swept_days: Map<Date, Sign>,
   diaries: Map<Trail, Diary>,
-  live_days: Set<Date>,  // the days on which some file's access time is known to have moved
+  pub readonly live_days: Set<Date>,  // the days with a read of any file on record
 }
 
 // `load` gives the surveys by position, oldest first. Only two are held in memory at a time.
@@ -79,9 +88,8 @@ pub fn build<E>(count: Size, local: Zone, load: fn(Size) -> Survey fails E) -> H
   }
 
   last_day = day_of(latest.started, local)
-  sweeps = read_log.find_sweeps()
-  swept_days = Set.of(sweeps.flat_map(sweep => days_of(sweep.span, local)))
-  History { first_day, last_day, latest, sweeps, swept_days, diaries, live_days }
+  swept_days = days_swept_by(read_log.find_sweeps(), local)
+  History { first_day, last_day, latest, swept_days, diaries, live_days }
 }
 
 pub fn History.verdict(self, story: Trail, day: Date) -> Verdict {
@@ -95,4 +103,14 @@ pub fn History.verdict(self, story: Trail, day: Date) -> Verdict {
 
   // Times that stand still only mean something on a day when others moved.
   if @live_days.has(day) { noted } else { combine(noted, :unknown(:still)) }
+}
+
+// Returns the stories in the latest menu, and then any others that were in it on one of these days.
+pub fn History.stories_during(self, days: [Date]) -> List<Trail> {
+  var stories = Set.of(@latest.stories)
+  for trail, diary in @diaries {
+    if days.any(day => diary.days.has(day)) { stories.add(trail) }
+  }
+
+  stories.keys()
 }

@@ -9,6 +9,7 @@ import ./survey { FileState, Survey }
 const longest_pause = 1h
 const blanket_percent = 90
 
+// The surest sign comes first.
 pub table Sign | description: Str {
   decoy        | "a decoy was read"
   burst        | "many stories were read in quick succession"

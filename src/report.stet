@@ -1,0 +1,43 @@
+// What curators are told about a period, before it's put into words.
+import time { Date }
+import ./history { History, Verdict }
+import ./menu { Trail }
+
+pub type QuietDays = Int where it >= 1
+pub type Standing = opened | neglected | unjudged
+
+// `verdicts` has one for each day of the period.
+pub data Row { trail: Trail, is_in_menu: Bool, verdicts: List<Verdict>, standing: Standing }
+
+fn standing_of(verdicts: [Verdict], quiet_days: QuietDays) -> Standing {
+  if verdicts.has(:opened) { return :opened }
+  if verdicts.count(verdict => verdict == :unopened) >= quiet_days { :neglected } else { :unjudged }
+}
+
+fn row_for(history: History, trail: Trail, days: [Date], quiet_days: QuietDays) -> Row {
+  // A day with a sweep is unknown.
+  claim result.verdicts.size == days.size
+  claim every at, day in days {
+    if history.swept_days.has(day) { result.verdicts[at] is :unknown(_) }
+  }
+
+  // A story that was opened isn't neglected, and unknown days never count toward neglect.
+  claim (result.standing == :opened) == result.verdicts.has(:opened)
+  claim if result.standing == :neglected {
+    result.verdicts.count(verdict => verdict == :unopened) >= quiet_days
+  }
+
+  verdicts = days.map(day => history.verdict(trail, day))
+  standing = standing_of(verdicts, quiet_days)
+  Row { trail, is_in_menu: history.latest.stories.has(trail), verdicts, standing }
+}
+
+pub fn rows(history: History, days: [Date], quiet_days: QuietDays) -> List<Row> {
+  history.stories_during(days).map(trail => row_for(history, trail, days, quiet_days))
+}
+
+// Returns the days from the first survey to the last that are within these limits.
+pub fn period(history: History, from: Date?, to: Date?) -> List<Date> {
+  history.first_day.through(history.last_day)
+    .filter(day => not day.is_before(from else day) and not day.is_after(to else day))
+}
