@@ -61,7 +61,7 @@ pub type History {
   pub readonly latest: Survey,
   pub readonly swept_days: Map<Date, Sign>,
   diaries: Map<Trail, Diary>,
-  pub readonly live_days: Set<Date>,  // the days with a read of any file on record
+  live_days: Set<Date>,  // the days with a read of any file on record
 }
 
 // `load` gives the surveys by position, oldest first. Only two are held in memory at a time.
@@ -92,6 +92,11 @@ pub fn build<E>(count: Size, local: Zone, load: fn(Size) -> Survey fails E) -> H
   History { first_day, last_day, latest, swept_days, diaries, live_days }
 }
 
+fn History.covers(self, day: Date) -> Bool { @first_day < day < @last_day }
+
+// A day with no read of any file can't be told from one whose access times were frozen.
+pub fn History.is_still(self, day: Date) -> Bool { @covers(day) and not @live_days.has(day) }
+
 pub fn History.verdict(self, story: Trail, day: Date) -> Verdict {
   // A day with a sweep is unknown for every story, whatever else was seen.
   claim if @swept_days.has(day) { result == :unknown(:sweep) }
@@ -99,10 +104,8 @@ pub fn History.verdict(self, story: Trail, day: Date) -> Verdict {
   if @swept_days.has(day) { return :unknown(:sweep) }
   noted = @diaries.get(story)?.days.get(day) else return :unknown(:not_surveyed)
   if noted == :opened { return :opened }
-  if not (@first_day < day < @last_day) { return :unknown(:not_surveyed) }
-
-  // Times that stand still only mean something on a day when others moved.
-  if @live_days.has(day) { noted } else { combine(noted, :unknown(:still)) }
+  if not @covers(day) { return :unknown(:not_surveyed) }
+  if @is_still(day) { combine(noted, :unknown(:still)) } else { noted }
 }
 
 // Returns the stories in the latest menu, and then any others that were in it on one of these days.

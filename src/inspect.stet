@@ -21,6 +21,11 @@ fn examine(media: Path, name: Str, mounted: [Mount]) -> FileState {
   }
 }
 
+// Any other failure, such as a disk's, stops the survey, so that it can be taken again.
+fn is_about_one_file(failure: io.Error) -> Bool {
+  failure.reason is :missing | :denied | :is_folder | :not_folder | :not_file | :invalid
+}
+
 // Also returns a message for each file that couldn't be examined.
 pub fn take_survey(menu: Menu, media: Path, mounted: [Mount]) -> (Survey, List<Text>) {
   // Media files are only looked up. They're never opened or changed.
@@ -30,6 +35,7 @@ pub fn take_survey(menu: Menu, media: Path, mounted: [Mount]) -> (Survey, List<T
   var sightings = List<Sighting>(), problems = List<Text>()
   for entry in menu.entries {
     state: FileState? = examine(media, entry.path, mounted) catch e {
+      if not is_about_one_file(e) { fail e }
       problems.push_unique("{entry.path}: {e.reason}")
       none
     }

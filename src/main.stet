@@ -2,14 +2,20 @@ import cli
 import error
 import io
 import system
+import time { Date }
+import zone
 import ./archive
+import ./history
 import ./inspect
 import ./menu
 import ./mounts
+import ./report { QuietDays }
+import ./text_report
 
 // Learns from file access times which of a kiosk's stories get opened.
 type Command =
   | survey(SurveyOptions)  // note when each media file was last read. Run it once a day
+  | report(ReportOptions)  // show which stories were opened, seem neglected or can't be judged
 
 data SurveyOptions {
   menu: cli.File,     // the outline of the kiosk's menus, stories and files
@@ -17,7 +23,18 @@ data SurveyOptions {
   surveys: cli.File,  // the folder to save the survey in
 }
 
+data ReportOptions {
+  surveys: cli.File,          // the folder of surveys
+  from: Date?,                // the first day to show, such as 2027-03-01
+  to: Date?,                  // the last day to show
+  quiet_days: QuietDays = 7,  // a story seems neglected after N days with no sign of use
+}
+
 Command is cli.Cli
+
+ReportOptions is cli.Cli {
+  surveys as "--surveys DIR", from as "--from DATE", to as "--to DATE"
+}
 
 SurveyOptions is cli.Cli {
   menu as "--menu FILE", media as "--media DIR", surveys as "--surveys DIR"
@@ -53,9 +70,28 @@ fn run_survey(options: SurveyOptions) -> u8 {
   if problems.is_empty() { 0 } else { 1 }
 }
 
+fn run_report(options: ReportOptions) -> u8 {
+  folder = options.surveys.path()
+  names = archive.list(folder)
+  if names.size < 2 {
+    fail error.other("a report needs at least two surveys to compare")
+  }
+
+  local = zone.local(system.time_zone())
+  past = history.build(names.size, local, position => archive.load(folder, names[position]))
+  days = report.period(past, options.from, options.to)
+  if days.is_empty() {
+    fail error.other("no day in that period was surveyed. Try {past.first_day} to {past.last_day}")
+  }
+
+  io.with_stdout(add => add(text_report.render(past, days, options.quiet_days)))
+  0
+}
+
 fn run(command: Command) -> u8 {
   match command {
     :survey(options) => run_survey(options)
+    :report(options) => run_report(options)
   }
 }
 

@@ -1,8 +1,11 @@
 // These tests run the real main on a simulated machine.
+import json
 import server/scenarios {
   CommandResult, check_all_or_nothing, main_host, remove_file, run_command, start_command, wait,
   write_file,
 }
+import ./kiosk { Kiosk, on }
+import ./mounts { Recording }
 
 const outline = """
   - home.jpg
@@ -75,5 +78,104 @@ test "a mistake in the menu is reported by its line" with scenarios {
   with_kiosk(() => {
     write_file("menu.txt", "Ferry\nFerry")
     expect_refusal(survey_command, "line 2 of the menu repeats a title in the same menu")
+  })
+}
+
+// Saves twelve surveys. The museum is closed on the 8th, and a backup runs early on the 6th.
+fn save_surveys(recording: Recording) {
+  var kiosk = Kiosk(outline, recording)
+  for day in 1..=12 {
+    name = "log/survey-2027-03-{day.zero_pad(2)}T000500.000000Z.json"
+    write_file(name, json.encode(kiosk.survey(on(day, 5m))))
+    if day == 6 {
+      for path in kiosk.files.keys() { kiosk.read(path, on(day, 2h)) }
+    }
+
+    if day != 8 { kiosk.read("home.jpg", on(day, 9h + 1m * day)) }
+    if day is 2 | 10 {
+      for path in ["ferry.mp4", "map.png"] { kiosk.read(path, on(day, 14h)) }
+    }
+  }
+}
+
+test "the report for curators" with scenarios {
+  with_kiosk(() => {
+    save_surveys(:daily)
+    expected = """
+      Kiosk stories, 2027-03-01 to 2027-03-12
+      These are days on which a story's files were read. They aren't visitor counts.
+
+      Evidence
+        At the latest survey, access times were updated only daily (relatime).
+        2027-03-06 looks swept by a backup or a scan: nearly every file seems to have been read.
+        No read at all is on record for 1 day. The kiosk may have been off, or its times frozen.
+
+      Opened
+        The harbor > The last ferry: most recently on 2027-03-10
+
+      Seem neglected
+        The harbor > Net menders: no sign of use on any day that could be judged (7 of 12)
+
+      Can't be judged
+        Town map: it has no file of its own
+
+      March 2027
+                          1  2  3  4  5  6  7  8  9 10 11 12
+        The harbor
+          The last ferry  ?  X  ?  .  .  ?  ?  ?  .  X  ?  ?
+          Net menders     ?  .  .  .  .  ?  ?  ?  .  .  .  ?
+        Town map          ?  ?  ?  ?  ?  ?  ?  ?  ?  ?  ?  ?
+
+      X opened    . no sign of use    ? unknown
+
+      """
+    expect run_command("report --surveys log") == CommandResult { stdout: expected }
+  })
+}
+
+test "the period and the days needed decide what seems neglected" with scenarios {
+  with_kiosk(() => {
+    save_surveys(:daily)
+    command = "report --surveys log --from 2027-03-03 --to 2027-03-09"
+    expect run_command(command).stdout.contains("ferry: no sign of use, but only 3 of the 7 days")
+    expect run_command("{command} --quiet-days 3").stdout
+      .contains("Seem neglected\n  The harbor > The last ferry")
+  })
+}
+
+test "nothing seems neglected on a disk whose times are frozen" with scenarios {
+  with_kiosk(() => {
+    save_surveys(:frozen)
+    text = run_command("report --surveys log --quiet-days 1").stdout
+    expect text.contains("Net menders: the disk doesn't keep dependable access times")
+    expect text.contains("were frozen (noatime") and not text.contains("neglected")
+  })
+}
+
+test "a report with nothing to go on is refused" with scenarios {
+  with_kiosk(() => {
+    write_file("log/notes.txt", "")
+    expect_refusal("report --surveys log", "a report needs at least two surveys to compare")
+
+    save_surveys(:daily)
+    expect_refusal(
+      "report --surveys log --from 2028-01-01",
+      "no day in that period was surveyed. Try 2027-03-01 to 2027-03-12",
+    )
+
+    write_file("log/survey-2027-03-04T000500.000000Z.json", "")
+    outcome = run_command("report --surveys log")
+    expect outcome.exit_code == 2 and outcome.stderr.contains(`04T000500.000000Z.json" is damaged`)
+  })
+}
+
+test "whatever fails during a survey, the earlier ones still make a report" with scenarios {
+  with_kiosk(() => {
+    for _ in 0..2 {
+      expect run_command(survey_command).exit_code == 0
+      wait(24h)
+    }
+
+    check_all_or_nothing(survey_command, reads: ["report --surveys log"])
   })
 }

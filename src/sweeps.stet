@@ -13,7 +13,7 @@ const blanket_percent = 90
 pub table Sign | description: Str {
   decoy        | "a decoy was read"
   burst        | "many stories were read in quick succession"
-  blanket      | "nearly every file that could show a read was read"
+  blanket      | "nearly every file seems to have been read"
 }
 
 pub data Sweep { span: Span, sign: Sign }
