@@ -5,6 +5,7 @@ import system
 import time { Date }
 import zone
 import ./archive
+import ./csv_report
 import ./history
 import ./inspect
 import ./menu
@@ -28,6 +29,7 @@ data ReportOptions {
   from: Date?,                // the first day to show, such as 2027-03-01
   to: Date?,                  // the last day to show
   quiet_days: QuietDays = 7,  // a story seems neglected after N days with no sign of use
+  csv: Bool,                  // print a row for each story and day, for a spreadsheet
 }
 
 Command is cli.Cli
@@ -84,7 +86,13 @@ fn run_report(options: ReportOptions) -> u8 {
     fail error.other("no day in that period was surveyed. Try {past.first_day} to {past.last_day}")
   }
 
-  io.with_stdout(add => add(text_report.render(past, days, options.quiet_days)))
+  text = if options.csv {
+    csv_report.render(report.rows(past, days, options.quiet_days), days)
+  } else {
+    text_report.render(past, days, options.quiet_days)
+  }
+
+  io.with_stdout(add => add(text))
   0
 }
 

@@ -133,6 +133,22 @@ test "the report for curators" with scenarios {
   })
 }
 
+test "the spreadsheet says why each unknown day is unknown" with scenarios {
+  with_kiosk(() => {
+    save_surveys(:daily)
+    outcome = run_command("report --surveys log --csv --from 2027-03-02 --to 2027-03-03")
+    expect outcome.stdout.lines() == [
+      "story,day,finding (not a visitor count),why unknown",
+      "The harbor > The last ferry,2027-03-02,opened,",
+      "The harbor > The last ferry,2027-03-03,unknown,a read on another day could hide a visit",
+      "The harbor > Net menders,2027-03-02,no sign of use,",
+      "The harbor > Net menders,2027-03-03,no sign of use,",
+      "Town map,2027-03-02,unknown,it has no file of its own",
+      "Town map,2027-03-03,unknown,it has no file of its own",
+    ]
+  })
+}
+
 test "the period and the days needed decide what seems neglected" with scenarios {
   with_kiosk(() => {
     save_surveys(:daily)

@@ -9,6 +9,8 @@ pub type Standing = opened | neglected | unjudged
 // `verdicts` has one for each day of the period.
 pub data Row { trail: Trail, is_in_menu: Bool, verdicts: List<Verdict>, standing: Standing }
 
+pub fn Row.name(self) -> Text { @trail.join(" > ") }
+
 fn standing_of(verdicts: [Verdict], quiet_days: QuietDays) -> Standing {
   if verdicts.has(:opened) { return :opened }
   if verdicts.count(verdict => verdict == :unopened) >= quiet_days { :neglected } else { :unjudged }

@@ -128,7 +128,7 @@ pub fn render(history: History, days: [Date], quiet_days: QuietDays) -> Text {
   for standing in Standing.all {
     lines = rows.filter(row => row.standing == standing).map(row => {
       note = if row.is_in_menu { "" } else { " (no longer in the menu)" }
-      "{row.trail.join(" > ")}{note}: {explain(row, days, quiet_days)}"
+      "{row.name()}{note}: {explain(row, days, quiet_days)}"
     })
 
     text.add(section(heading_for(standing), lines))

@@ -1,0 +1,25 @@
+// The report for a spreadsheet, with a row for each story and day.
+import csv
+import time { Date }
+import ./history { Verdict }
+import ./report { Row }
+
+fn cells_for(verdict: Verdict) -> List<Text> {
+  match verdict {
+    :opened => ["opened", ""]
+    :unopened => ["no sign of use", ""]
+    :unknown(doubt) => ["unknown", doubt.reason]
+  }
+}
+
+pub fn render(rows: [Row], days: [Date]) -> Text {
+  var writer = csv.Writer.for_people(',')
+  writer.write_row(["story", "day", "finding (not a visitor count)", "why unknown"])
+  for row in rows {
+    for at, day in days {
+      writer.write_row([row.name(), "{day}"] + cells_for(row.verdicts[at]))
+    }
+  }
+
+  writer.take_text()
+}
