@@ -1,0 +1,74 @@
+#!/usr/bin/env python3
+"""Reports on a year at a large kiosk under relatime, with a backup every week.
+
+Nobody opens every fifth story. To try another size, pass the numbers of stories and days.
+"""
+import json
+import os
+import random
+import re
+import subprocess
+import sys
+from datetime import datetime, timedelta, timezone
+from pathlib import Path
+
+STORIES, DAYS = map(int, sys.argv[1:] or [200, 365])
+FILES_PER_STORY = 5
+START = datetime(2026, 1, 1, tzinfo=timezone.utc)
+INSTALLED = START - timedelta(days=30)
+
+accessed = [INSTALLED] * STORIES
+
+
+def read(story, at):
+    if at - accessed[story] >= timedelta(days=1):
+        accessed[story] = at
+
+
+def save_survey(at):
+    sightings = [
+        {
+            "path": f"{story}/{part}.jpg",
+            "owner": {"story": story},
+            "state": {
+                "id": {"device": 1, "inode": story * FILES_PER_STORY + part},
+                "accessed": accessed[story].isoformat(),
+                "changed": INSTALLED.isoformat(),
+                "recording": "daily",
+            },
+        }
+        for story in range(STORIES)
+        for part in range(FILES_PER_STORY)
+    ]
+    stories = [[f"Story {story}"] for story in range(STORIES)]
+    survey = dict(started=at.isoformat(), finished=at.isoformat(), stories=stories, sightings=sightings)
+    Path(f"log/survey-{at:%FT%H%M%S.%f}Z.json").write_text(json.dumps(survey))
+
+
+random.seed(1)
+os.mkdir("log")
+liked = [story for story in range(STORIES) if story % 5]
+backup_days = []
+for number in range(DAYS):
+    day = START + timedelta(days=number)
+    save_survey(day + timedelta(minutes=5))
+    if number % 7 == 3:
+        backup_days.append(f"{day:%F}")
+        for story in range(STORIES):
+            read(story, day + timedelta(hours=2, seconds=story * 5))
+    for minute in sorted(random.sample(range(10 * 60, 17 * 60), 60)):
+        read(random.choice(liked), day + timedelta(minutes=minute))
+save_survey(START + timedelta(days=DAYS))
+
+report = subprocess.check_output(
+    [os.environ["PROGRAM"], "report", "--surveys", "log"], text=True, env={"TZ": "UTC"}
+)
+
+
+def stories_with(words):
+    return [int(number) for number in re.findall(rf"Story (\d+): {words}", report)]
+
+
+assert re.findall(r"(\S+) looks swept", report) == backup_days
+assert stories_with("most recently") == liked
+assert stories_with("no sign of use on any day") == list(range(0, STORIES, 5))
