@@ -13,6 +13,19 @@ import ./mounts
 import ./report { QuietDays }
 import ./text_report
 
+// Files are reached only in these ways, and only `take_survey` is given the media files' names.
+claim never uses files except [
+  inspect.take_survey,
+  read_menu,
+  read_mounts,
+  archive.list,
+  archive.load,
+  archive.lock,
+  archive.add,
+  io.is_within,
+  system.time_zone,
+]
+
 // Learns from file access times which of a kiosk's stories get opened.
 type Command =
   | survey(SurveyOptions)  // note when each media file was last read. Run it once a day
@@ -42,6 +55,9 @@ SurveyOptions is cli.Cli {
   menu as "--menu FILE", media as "--media DIR", surveys as "--surveys DIR"
 }
 
+fn read_menu(outline: Path) -> menu.Menu { menu.parse(io.read_text(outline)) }
+fn read_mounts() -> List<mounts.Mount> { mounts.parse(io.read("/proc/self/mountinfo")) }
+
 fn run_survey(options: SurveyOptions) -> u8 {
   (outline, media, folder) = (options.menu.path(), options.media.path(), options.surveys.path())
   if io.is_within(outline, media) or io.is_within(folder, media) {
@@ -50,8 +66,8 @@ fn run_survey(options: SurveyOptions) -> u8 {
     )
   }
 
-  kiosk_menu = menu.parse(io.read_text(outline))
-  mounted = mounts.parse(io.read("/proc/self/mountinfo"))
+  kiosk_menu = read_menu(outline)
+  mounted = read_mounts()
 
   _lock = archive.lock(folder)
   (survey, problems) = inspect.take_survey(kiosk_menu, media, mounted)
