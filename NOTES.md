@@ -14,5 +14,21 @@
 3. A day with a detected sweep is unknown for every story.
 4. Results are never presented as visitor counts.
 5. A story is never called unopened on a day when the access times could have hidden a visit.
-6. A story that was opened, or that couldn't be watched, is never called neglected.
+6. A story that's known to have been opened is never called neglected, and unknown days never count
+   against a story.
 7. A saved survey is never lost or altered, even by a crash or a second run.
+
+## Other rules
+- Opening a story is assumed to read at least one of its own files.
+- A file is also shared if a menu screen uses it, or if two stories reach it by different links.
+- A story is known by its titles from the home screen down, so renaming or moving it starts a new
+  history. One that has left the menu is still listed for a period in which it was there.
+- A story can be opened on the days of the first and last surveys, but can't be called unopened then.
+- A file proves nothing between two surveys if its inode or ctime changed, as after a chmod or a
+  backup that restores access times, or if its access time went back or lies in the future.
+- Reads with no pause of over an hour form a run. A run is a sweep if it has a decoy, 3 stories in
+  2 seconds, half the stories in 10 minutes (at least 3, and 20 are always enough), or 90% of the
+  files with no decoy left alone. Files that couldn't have shown a read are left out of those shares.
+- A link that leads out of the media folder isn't followed, and is reported like a missing file.
+- No survey is saved if no media file is found, the disk fails, or the clock is behind the latest one.
+- A damaged survey stops a report, which names it. Old surveys are never deleted.
