@@ -6,6 +6,20 @@ import ./menu { Menu }
 import ./mounts { Mount }
 import ./survey { FileId, FileState, Sighting, Survey }
 
+// Whether reading `path` would read something in the media folder, under this name or another.
+pub fn is_among_media(path: Path, media: Path) -> Bool {
+  claim never uses files except [io.is_within, file_details.metadata, io.walk]
+
+  if io.is_within(path, media) { return true }
+  file = file_details.metadata(path, follow: true) else return false
+  if file.kind != :file or file.links <= 1 { return false }
+
+  // Nothing says where a file's other hard links are, so the folder has to be searched.
+  io
+    .walk(media, _ => true)
+    .any(entry => entry.stat.device == file.device and entry.stat.inode == file.inode)
+}
+
 // Links are followed, as the kiosk would follow them.
 fn examine(media: Path, name: Str, mounted: [Mount]) -> FileState {
   path = media.inside(system.decode_file_name(name)) else panic("the menu allows only plain paths")

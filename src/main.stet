@@ -13,8 +13,9 @@ import ./mounts
 import ./report { QuietDays }
 import ./text_report
 
-// Files are reached only in these ways, and only `take_survey` is given the media files' names.
+// Files are reached only in these ways, and only `inspect` learns the media files' names.
 claim never uses files except [
+  inspect.is_among_media,
   inspect.take_survey,
   read_menu,
   read_mounts,
@@ -22,7 +23,6 @@ claim never uses files except [
   archive.load,
   archive.lock,
   archive.add,
-  io.is_within,
   system.time_zone,
 ]
 
@@ -55,12 +55,22 @@ SurveyOptions is cli.Cli {
   menu as "--menu FILE", media as "--media DIR", surveys as "--surveys DIR"
 }
 
-fn read_menu(outline: Path) -> menu.Menu { menu.parse(io.read_text(outline)) }
+fn read_menu(outline: Path) -> menu.Menu {
+  claim never uses files except [io.read_text]
+
+  menu.parse(io.read_text(outline))
+}
+
 fn read_mounts() -> List<mounts.Mount> { mounts.parse(io.read("/proc/self/mountinfo")) }
 
 fn run_survey(options: SurveyOptions) -> u8 {
+  // The menu is read only once it's been found not to be among the media.
+  claim before io.read_text(path, _) {
+    inspect.is_among_media(path, options.media.path()) returned false
+  }
+
   (outline, media, folder) = (options.menu.path(), options.media.path(), options.surveys.path())
-  if io.is_within(outline, media) or io.is_within(folder, media) {
+  if inspect.is_among_media(outline, media) or inspect.is_among_media(folder, media) {
     fail error.other(
       "keep the menu and the surveys outside the media folder, where nothing is opened"
     )

@@ -1,4 +1,5 @@
 // These tests run the real main on a simulated machine.
+import file_details
 import json
 import server/scenarios {
   CommandResult, check_all_or_nothing, main_host, remove_file, run_command, start_command, wait,
@@ -66,11 +67,34 @@ test "nothing is saved if the media folder isn't there" with scenarios {
   })
 }
 
+const keep_outside =
+  "keep the menu and the surveys outside the media folder, where nothing is opened"
+
 test "a slip on the command line can't open a media file" with scenarios {
   with_kiosk(() => {
-    message = "keep the menu and the surveys outside the media folder, where nothing is opened"
-    expect_refusal("survey --menu media/nets.mp4 --media media --surveys log", message)
-    expect_refusal("survey --menu menu.txt --media media --surveys media/log", message)
+    expect_refusal("survey --menu media/nets.mp4 --media media --surveys log", keep_outside)
+    expect_refusal("survey --menu menu.txt --media media --surveys media/log", keep_outside)
+  })
+}
+
+fn make_hard_link(target: Path, at: Path) {
+  main_host().edit_disk(disk => {
+    with Fs, Disk, FileInfo, FileControl = edit disk { file_details.make_hard_link(target, at) }
+  })
+}
+
+test "a hard link to a media file is refused as the menu" with scenarios {
+  with_kiosk(() => {
+    write_file("media/captions/ferry.txt", outline)
+    make_hard_link("media/captions/ferry.txt", "link.txt")
+    expect_refusal("survey --menu link.txt --media media --surveys log", keep_outside)
+  })
+}
+
+test "a menu may have a hard link outside the media folder" with scenarios {
+  with_kiosk(() => {
+    make_hard_link("menu.txt", "snapshot.txt")
+    expect run_command(survey_command).exit_code == 0
   })
 }
 
