@@ -29,6 +29,6 @@
 - Reads with no pause of over an hour form a run. A run is a sweep if it has a decoy, 3 stories in
   2 seconds, half the stories in 10 minutes (at least 3, and 20 are always enough), or 90% of the
   files with no decoy left alone. Files that couldn't have shown a read are left out of those shares.
-- A link that leads out of the media folder isn't followed, and is reported like a missing file.
+- A link that ends outside the media folder isn't followed, and is reported like a missing file.
 - No survey is saved if no media file is found, the disk fails, or the clock is behind the latest one.
 - A damaged survey stops a report, which names it. Old surveys are never deleted.

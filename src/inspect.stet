@@ -22,7 +22,12 @@ pub fn is_among_media(path: Path, media: Path) -> Bool {
 
 // Links are followed, as the kiosk would follow them.
 fn examine(media: Path, name: Str, mounted: [Mount]) -> FileState {
-  path = media.inside(system.decode_file_name(name)) else panic("the menu allows only plain paths")
+  listed =
+    media.inside(system.decode_file_name(name)) else panic("the menu allows only plain paths")
+
+  // A link such as ../media/map.png leaves the folder and comes back. Unless it's followed, a
+  // shared file passes for one story's own. package.stet still denies a link that ends outside.
+  path = listed.any_links()
   metadata = file_details.metadata(path, follow: true) else fail io.error(path, :missing)
   if metadata.kind == :folder { fail io.error(path, :is_folder) }
   if metadata.kind != :file { fail io.error(path, :not_file) }

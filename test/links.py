@@ -1,0 +1,31 @@
+#!/usr/bin/env python3
+"""Surveys real links, since the program's limits decide which of them are followed."""
+import json
+import os
+import subprocess
+from pathlib import Path
+
+os.mkdir("media")
+Path("media/map").write_text("map")
+Path("elsewhere").write_text("film")
+os.link("media/map", "media/hard")
+os.symlink("map", "media/relative")
+os.symlink(Path("media/map").resolve(), "media/absolute")
+os.symlink("../media/map", "media/out-and-back")
+os.symlink("../elsewhere", "media/out")
+os.symlink("gone", "media/dangling")
+os.symlink("loop", "media/loop")
+
+names_of_map = ["map", "hard", "relative", "absolute", "out-and-back"]
+unexamined = ["out", "dangling", "loop"]
+Path("menu.txt").write_text("".join(f"{name}\n - {name}\n" for name in names_of_map + unexamined))
+
+command = [os.environ["PROGRAM"], *"survey --menu menu.txt --media media --surveys log".split()]
+outcome = subprocess.run(command, capture_output=True, text=True)
+assert outcome.returncode == 1, outcome
+
+[saved] = Path("log").iterdir()
+sightings = json.loads(saved.read_text())["sightings"]
+inodes = {file["path"]: file["state"]["id"]["inode"] for file in sightings if "state" in file}
+assert inodes == dict.fromkeys(names_of_map, os.stat("media/map").st_ino), inodes
+assert all(f"can't examine {name}:" in outcome.stderr for name in unexamined), outcome.stderr
