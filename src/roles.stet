@@ -8,27 +8,42 @@ pub type Role = story(Trail) | decoy | common
 
 pub data File { path: Text, role: Role, state: FileState? }
 
-type Identity = found(FileId) | unseen(path: Text)
-
-fn identity_of(file: Sighting) -> Identity {
-  if file.state is some(state) { :found(state.id) } else { :unseen(file.path) }
+spec fn is_same_file(a: Sighting, b: Sighting) -> Bool {
+  a.path == b.path or (a.state is some(state) and b.state?.id == state.id)
 }
 
-fn find_shared(sightings: [Sighting]) -> Set<Identity> {
-  claim every a in sightings {
-    every b in sightings {
-      if identity_of(a) == identity_of(b) and a.owner != b.owner { result.has(identity_of(a)) }
+// Whether the menu lists the file for this story and for nothing else, under any of its names.
+pub spec fn is_own(survey: Survey, file: Sighting, story: Trail) -> Bool {
+  file.owner is :story(index)
+    and survey.stories.get(index) == story
+    and every other in survey.sightings {
+      if is_same_file(file, other) { other.owner == file.owner }
     }
+}
+
+fn find_shared<K: Key + Copy>(sightings: [Sighting], key_of: fn(Sighting) -> K) -> Set<K> {
+  claim every a in sightings {
+    result.has(key_of(a)) == any b in sightings { key_of(a) == key_of(b) and a.owner != b.owner }
   }
 
-  var first_owners = Map<Identity, Owner>(), shared = Set<Identity>()
+  var first_owners = Map<K, Owner>(), shared = Set<K>()
   for at, file in sightings {
     invariant every seen in sightings[..at] {
-      shared.has(identity_of(seen)) or first_owners.get(identity_of(seen)) == seen.owner
+      shared.has(key_of(seen)) or first_owners.get(key_of(seen)) == seen.owner
     }
 
-    identity = identity_of(file)
-    if first_owners.get_or_insert(identity, file.owner) != file.owner { shared.add(identity) }
+    invariant every key, owner in first_owners {
+      any seen in sightings { key_of(seen) == key and seen.owner == owner }
+    }
+
+    invariant every a in sightings {
+      if shared.has(key_of(a)) {
+        any b in sightings { key_of(a) == key_of(b) and a.owner != b.owner }
+      }
+    }
+
+    key = key_of(file)
+    if first_owners.get_or_insert(key, file.owner) != file.owner { shared.add(key) }
   }
 
   shared
@@ -52,10 +67,21 @@ pub fn assign(survey: Survey) -> List<File> {
     }
   }
 
-  shared = find_shared(survey.sightings)
-  survey.sightings.map(file => File {
-    path: file.path,
-    role: if shared.has(identity_of(file)) { :common } else { role_of(file.owner, survey.stories) },
-    state: file.state,
+  // Each of a story's own files speaks for it, and no other does.
+  claim result.size == survey.sightings.size
+  claim every at, file in survey.sightings {
+    result[at].path == file.path and result[at].state == file.state and every story: Trail {
+      (result[at].role == :story(story)) == is_own(survey, file, story)
+    }
+  }
+
+  // Paths count too, since a file can be replaced or removed between two of one survey's looks.
+  shared_paths = find_shared(survey.sightings, file => file.path)
+  shared_ids = find_shared(survey.sightings, file => file.state?.id)
+  survey.sightings.map(file => {
+    is_shared =
+      shared_paths.has(file.path) or (file.state is some(state) and shared_ids.has(state.id))
+    role = if is_shared { Role.common } else { role_of(file.owner, survey.stories) }
+    File { path: file.path, role, state: file.state }
   })
 }

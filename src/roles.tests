@@ -25,3 +25,11 @@ test "a missing file is known by its name" {
   kiosk = Kiosk { outline: "Ferry\n - film\n - map\nMill\n - map", files: Map() }
   expect roles_in(kiosk) == [:story(["Ferry"]), :common, :common]
 }
+
+test "a shared file is still shared if it's replaced or removed during the survey" {
+  var taken = Kiosk("Ferry\n - map\nMill\n - map").survey(on(1))
+  replacement = Kiosk("Ferry\n - map").files.get("map")
+  taken.sightings[1].state = each(none, replacement)
+  expect taken.sightings[0].state?.id != taken.sightings[1].state?.id
+  expect assign(taken).map(file => file.role) == [:common, :common]
+}
