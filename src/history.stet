@@ -1,6 +1,7 @@
 // Turns a series of surveys into a verdict for each story on each day.
 import time { Date }
 import zone { Zone }
+import ./calendar { day_of, days_of }
 import ./clues
 import ./findings { Doubt, Finding, Span }
 import ./menu { Trail }
@@ -21,12 +22,6 @@ fn combine(a: Verdict, b: Verdict) -> Verdict {
     (:unopened, _) => b
     (_, :unopened) => a
   }
-}
-
-fn day_of(at: Moment, local: Zone) -> Date { local.to_local(at).date }
-
-fn days_of(span: Span, local: Zone) -> List<Date> {
-  day_of(span.from, local).through(day_of(span.to, local))
 }
 
 // Gives each day the surest sign that it has.
