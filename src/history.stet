@@ -24,11 +24,30 @@ fn combine(a: Verdict, b: Verdict) -> Verdict {
   }
 }
 
+spec fn are_marked(sweeps: [Sweep], marked: Map<Date, Sign>, local: Zone) -> Bool {
+  every sweep in sweeps {
+    every at: Moment {
+      if sweep.span.has(at) { marked.has(day_of(at, local)) }
+    }
+  }
+}
+
+fn mark(edit marked: Map<Date, Sign>, days: [Date], sign: Sign) {
+  claim every day: Date { marked.has(day) == ((old marked).has(day) or days.has(day)) }
+
+  for day in days { _ = marked.get_or_insert(day, sign) }
+}
+
 // Gives each day the surest sign that it has.
 fn days_swept_by(sweeps: [Sweep], local: Zone) -> Map<Date, Sign> {
+  claim are_marked(sweeps, result, local)
+
   var days = Map<Date, Sign>()
-  for sweep in sweeps.sorted_by(sweep => Int(sweep.sign)) {
-    for day in days_of(sweep.span, local) { _ = days.get_or_insert(day, sweep.sign) }
+  surest_first = sweeps.sorted_by(sweep => Int(sweep.sign))
+  for at, sweep in surest_first {
+    invariant are_marked(surest_first[..at], days, local)
+
+    mark(edit days, days_of(sweep.span, local), sweep.sign)
   }
 
   days
@@ -57,11 +76,27 @@ pub type History {
   pub readonly swept_days: Map<Date, Sign>,
   diaries: Map<Trail, Diary>,
   live_days: Set<Date>,  // the days with a read of any file on record
+
+  // What it was built from, for the claims to refer to.
+  local: ProofOnly<Zone>,
+  sweeps: ProofOnly<List<Sweep>>,
+}
+  claim are_marked(@sweeps, @swept_days, @local)
+
+// Whether any moment of a detected sweep falls on this day.
+pub spec fn History.has_sweep(self, day: Date) -> Bool {
+  any sweep in @sweeps {
+    any at: Moment { sweep.span.has(at) and day_of(at, @local) == day }
+  }
 }
 
 // `load` gives the surveys by position, oldest first. Only two are held in memory at a time.
 pub fn build<E>(count: Size, local: Zone, load: fn(Size) -> Survey fails E) -> History {
   require count > 0
+  claim if succeeds { identical(result.local, local) }
+  claim if succeeds {
+    last ReadLog.find_sweeps returned found and found == result.sweeps
+  }
 
   var latest = load(0), diaries = Map<Trail, Diary>(), live_days = Set<Date>()
   first_day = day_of(latest.finished, local)
@@ -83,8 +118,17 @@ pub fn build<E>(count: Size, local: Zone, load: fn(Size) -> Survey fails E) -> H
   }
 
   last_day = day_of(latest.started, local)
-  swept_days = days_swept_by(read_log.find_sweeps(), local)
-  History { first_day, last_day, latest, swept_days, diaries, live_days }
+  found = read_log.find_sweeps()
+  History {
+    first_day,
+    last_day,
+    latest,
+    swept_days: days_swept_by(found, local),
+    diaries,
+    live_days,
+    local: proof_only(local),
+    sweeps: proof_only(found),
+  }
 }
 
 fn History.covers(self, day: Date) -> Bool { @first_day < day < @last_day }
@@ -94,7 +138,7 @@ pub fn History.is_still(self, day: Date) -> Bool { @covers(day) and not @live_da
 
 pub fn History.verdict(self, story: Trail, day: Date) -> Verdict {
   // A day with a sweep is unknown for every story, whatever else was seen.
-  claim if @swept_days.has(day) { result == :unknown(:sweep) }
+  claim if @has_sweep(day) or @swept_days.has(day) { result == :unknown(:sweep) }
 
   if @swept_days.has(day) { return :unknown(:sweep) }
   noted = @diaries.get(story)?.days.get(day) else return :unknown(:not_surveyed)

@@ -35,6 +35,15 @@ fn row_for(history: History, trail: Trail, days: [Date], quiet_days: QuietDays) 
 }
 
 pub fn rows(history: History, days: [Date], quiet_days: QuietDays) -> List<Row> {
+  claim every row in result { row.verdicts.size == days.size }
+
+  // Each day that a detected sweep touches is unknown for every story.
+  claim every row in result {
+    every at, day in days {
+      if history.has_sweep(day) { row.verdicts[at] == :unknown(:sweep) }
+    }
+  }
+
   history.stories_during(days).map(trail => row_for(history, trail, days, quiet_days))
 }
 

@@ -149,10 +149,49 @@ fn ReadLog.sign_in(self, run: [Read]) -> Sign? {
   none
 }
 
+// Whether the kiosk fell quiet just before `reads[at]`. Both ends of the list count as quiet.
+spec fn is_break(reads: [Read], at: Int) -> Bool {
+  not (0 < at < reads.size) or reads[at].at - reads[at - 1].at > 1h
+}
+
+spec fn is_run(reads: [Read], first: Int, last: Int) -> Bool {
+  is_break(reads, first)
+    and is_break(reads, last + 1)
+    and every at in first + 1..=last { not is_break(reads, at) }
+}
+
+// Whether each run that has a sign, and ends before `end`, is a sweep from its first read to its
+// last.
+spec fn ReadLog.are_runs_caught(self, reads: [Read], end: Int, sweeps: [Sweep]) -> Bool {
+  every last in 0..min(end, reads.size) {
+    every first in 0..=last {
+      if is_run(reads, first, last) and @sign_in(reads[first..last + 1]) is not none {
+        any sweep in sweeps {
+          sweep.span.from == reads[first].at and sweep.span.to == reads[last].at
+        }
+      }
+    }
+  }
+}
+
+fn ReadLog.reads_in_order(self) -> List<Read> {
+  claim is_permutation(result, @reads)
+  claim every at in 1..result.size { result[at - 1].at <= result[at].at }
+
+  @reads.sorted_by(read => read.at)
+}
+
 pub fn ReadLog.find_sweeps(self) -> List<Sweep> {
-  reads = @reads.sorted_by(read => read.at)
+  // A sign anywhere in a run of reads makes a sweep of the whole run.
+  claim @are_runs_caught(@reads_in_order(), @reads.size, result)
+
+  reads = @reads_in_order()
   var sweeps = List<Sweep>(), first = 0
   for last, read in reads {
+    invariant 0 <= first <= last and is_break(reads, first)
+    invariant every at in first + 1..=last { not is_break(reads, at) }
+    invariant @are_runs_caught(reads, last, sweeps)
+
     if reads.get(last + 1) is some(next) and next.at - read.at <= longest_pause { continue }
     if @sign_in(reads[first..last + 1]) is some(sign) {
       sweeps.push(Sweep { span: Span { from: reads[first].at, to: read.at }, sign })
