@@ -1,4 +1,5 @@
 // Pairs up the files of two surveys in a row.
+import ./evidence
 import ./findings { Finding, Span }
 import ./roles { File, Role }
 import ./survey { Survey }
@@ -15,6 +16,12 @@ fn compare_files(before: read File?, after: File, span: Span) -> Finding {
 }
 
 pub fn between(earlier: Survey, later: Survey) -> List<Clue> {
+  claim every clue in result {
+    if clue.role is :story(trail) and clue.finding.read_at is some(at) {
+      evidence.shows_read(earlier, later, trail, at)
+    }
+  }
+
   span = Span { from: earlier.started, to: later.finished }
 
   // The role is part of the key, since a file that was shared for part of the time proves nothing.

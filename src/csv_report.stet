@@ -1,7 +1,7 @@
 // The report for a spreadsheet, with a row for each story and day.
 import csv
 import time { Date }
-import ./history { Verdict }
+import ./diaries { Verdict }
 import ./report { Row }
 
 fn cells_for(verdict: Verdict) -> List<Text> {

@@ -2,27 +2,11 @@
 import time { Date }
 import zone { Zone }
 import ./calendar { day_of, days_of }
-import ./clues
-import ./findings { Doubt, Finding, Span }
+import ./diaries { Diaries, Verdict, combine }
+import ./evidence
 import ./menu { Trail }
 import ./survey { Survey }
 import ./sweeps { ReadLog, Sign, Sweep }
-
-// A verdict holds no number, because an access time can't say how often a file was read.
-pub type Verdict = opened | unopened | unknown(Doubt)
-
-// One file's read shows that its story was opened, but it takes all of them to show that it wasn't.
-fn combine(a: Verdict, b: Verdict) -> Verdict {
-  claim (result == :opened) == (a == :opened or b == :opened)
-  claim (result == :unopened) == (a == :unopened and b == :unopened)
-
-  match (a, b) {
-    (:opened, _) | (_, :opened) => :opened
-    (:unknown(first), :unknown(second)) => if Int(first) <= Int(second) { a } else { b }
-    (:unopened, _) => b
-    (_, :unopened) => a
-  }
-}
 
 spec fn are_marked(sweeps: [Sweep], marked: Map<Date, Sign>, local: Zone) -> Bool {
   every sweep in sweeps {
@@ -53,35 +37,29 @@ fn days_swept_by(sweeps: [Sweep], local: Zone) -> Map<Date, Sign> {
   days
 }
 
-// What one story's own files say about each day.
-type Diary { days: Map<Date, Verdict> = Map() }
-
-fn Diary.note(edit self, days: [Date], verdict: Verdict) {
-  for day in days {
-    edit noted = @days.get_or_insert(day, verdict)
-    noted = combine(noted, verdict)
-  }
-}
-
-fn Diary.add(edit self, finding: Finding, surveyed: [Date], local: Zone) {
-  @note(surveyed, :unopened)
-  if finding.blind is some(spot) { @note(days_of(spot.span, local), :unknown(spot.doubt)) }
-  if finding.read_at is some(at) { @note([day_of(at, local)], :opened) }
-}
-
 pub type History {
   pub readonly first_day: Date,
   pub readonly last_day: Date,
   pub readonly latest: Survey,
   pub readonly swept_days: Map<Date, Sign>,
-  diaries: Map<Trail, Diary>,
+  diaries: Diaries,
   live_days: Set<Date>,  // the days with a read of any file on record
 
   // What it was built from, for the claims to refer to.
+  surveys: ProofOnly<List<Survey>>,
   local: ProofOnly<Zone>,
   sweeps: ProofOnly<List<Sweep>>,
 }
   claim are_marked(@sweeps, @swept_days, @local)
+  claim every story: Trail {
+    every day: Date {
+      if @diaries.is_opened(story, day) { evidence.any_shows_read(@surveys, story, day, @local) }
+    }
+  }
+
+pub spec fn History.has_own_read(self, story: Trail, day: Date) -> Bool {
+  evidence.any_shows_read(@surveys, story, day, @local)
+}
 
 // Whether any moment of a detected sweep falls on this day.
 pub spec fn History.has_sweep(self, day: Date) -> Bool {
@@ -93,27 +71,32 @@ pub spec fn History.has_sweep(self, day: Date) -> Bool {
 // `load` gives the surveys by position, oldest first. Only two are held in memory at a time.
 pub fn build<E>(count: Size, local: Zone, load: fn(Size) -> Survey fails E) -> History {
   require count > 0
-  claim if succeeds { identical(result.local, local) }
+  claim if succeeds {
+    result.surveys.size == count and identical(result.local, local)
+  }
+
   claim if succeeds {
     last ReadLog.find_sweeps returned found and found == result.sweeps
   }
 
-  var latest = load(0), diaries = Map<Trail, Diary>(), live_days = Set<Date>()
+  var latest = load(0), diaries = Diaries(), live_days = Set<Date>()
   first_day = day_of(latest.finished, local)
   var read_log = ReadLog()
   read_log.add(latest)
+  spec var surveys: List<Survey> = [latest]
 
   for position in 1..count {
-    next = load(position)
-    read_log.add(next)
-    surveyed = days_of(Span { from: latest.started, to: next.finished }, local)
-    for clue in clues.between(latest, next) {
-      if clue.finding.read_at is some(at) { live_days.add(day_of(at, local)) }
-      if clue.role is :story(trail) {
-        diaries.get_or_insert(trail, Diary {}).add(clue.finding, surveyed, local)
+    invariant surveys.size == position and surveys[position - 1] == latest
+    invariant every story: Trail {
+      every day: Date {
+        if diaries.is_opened(story, day) { evidence.any_shows_read(surveys, story, day, local) }
       }
     }
 
+    next = load(position)
+    read_log.add(next)
+    live_days.add_all(diaries.add_between(latest, next, local))
+    spec surveys = surveys + [next]
     latest = next
   }
 
@@ -126,6 +109,7 @@ pub fn build<E>(count: Size, local: Zone, load: fn(Size) -> Survey fails E) -> H
     swept_days: days_swept_by(found, local),
     diaries,
     live_days,
+    surveys: proof_only(surveys),
     local: proof_only(local),
     sweeps: proof_only(found),
   }
@@ -139,9 +123,10 @@ pub fn History.is_still(self, day: Date) -> Bool { @covers(day) and not @live_da
 pub fn History.verdict(self, story: Trail, day: Date) -> Verdict {
   // A day with a sweep is unknown for every story, whatever else was seen.
   claim if @has_sweep(day) or @swept_days.has(day) { result == :unknown(:sweep) }
+  claim if result == :opened { @has_own_read(story, day) }
 
   if @swept_days.has(day) { return :unknown(:sweep) }
-  noted = @diaries.get(story)?.days.get(day) else return :unknown(:not_surveyed)
+  noted = @diaries.get(story, day) else return :unknown(:not_surveyed)
   if noted == :opened { return :opened }
   if not @covers(day) { return :unknown(:not_surveyed) }
   if @is_still(day) { combine(noted, :unknown(:still)) } else { noted }
@@ -149,10 +134,5 @@ pub fn History.verdict(self, story: Trail, day: Date) -> Verdict {
 
 // Returns the stories in the latest menu, and then any others that were in it on one of these days.
 pub fn History.stories_during(self, days: [Date]) -> List<Trail> {
-  var stories = Set.of(@latest.stories)
-  for trail, diary in @diaries {
-    if days.any(day => diary.days.has(day)) { stories.add(trail) }
-  }
-
-  stories.keys()
+  Set.of(@latest.stories + @diaries.stories_during(days)).keys()
 }

@@ -1,6 +1,7 @@
 // What curators are told about a period, before it's put into words.
 import time { Date }
-import ./history { History, Verdict }
+import ./diaries { Verdict }
+import ./history { History }
 import ./menu { Trail }
 
 pub type QuietDays = Int where it >= 1
@@ -41,6 +42,13 @@ pub fn rows(history: History, days: [Date], quiet_days: QuietDays) -> List<Row> 
   claim every row in result {
     every at, day in days {
       if history.has_sweep(day) { row.verdicts[at] == :unknown(:sweep) }
+    }
+  }
+
+  // A story is opened on a day only if a file that was its own at both surveys was read that day.
+  claim every row in result {
+    every at, day in days {
+      if row.verdicts[at] == :opened { history.has_own_read(row.trail, day) }
     }
   }
 

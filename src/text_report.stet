@@ -1,8 +1,9 @@
 // The report that curators read.
 import time { Date }
 import unicode
+import ./diaries { Verdict }
 import ./findings { Doubt }
-import ./history { History, Verdict }
+import ./history { History }
 import ./mounts
 import ./report { QuietDays, Row, Standing }
 

@@ -1,0 +1,119 @@
+// Gathers what each story's own files say about each day.
+import time { Date }
+import zone { Zone }
+import ./calendar { day_of, days_of }
+import ./clues { Clue }
+import ./evidence
+import ./findings { Doubt, Finding, Span }
+import ./menu { Trail }
+import ./survey { Survey }
+
+// A verdict holds no number, because an access time can't say how often a file was read.
+pub type Verdict = opened | unopened | unknown(Doubt)
+
+// One file's read shows that its story was opened, but it takes all of them to show that it wasn't.
+pub fn combine(a: Verdict, b: Verdict) -> Verdict {
+  claim (result == :opened) == (a == :opened or b == :opened)
+  claim (result == :unopened) == (a == :unopened and b == :unopened)
+
+  match (a, b) {
+    (:opened, _) | (_, :opened) => :opened
+    (:unknown(first), :unknown(second)) => if Int(first) <= Int(second) { a } else { b }
+    (:unopened, _) => b
+    (_, :unopened) => a
+  }
+}
+
+type Diary { days: Map<Date, Verdict> = Map() }
+
+spec fn Diary.is_opened(self, day: Date) -> Bool { @days.get(day) == :opened }
+
+fn Diary.note(edit self, days: [Date], verdict: Verdict) {
+  claim every day: Date {
+    @is_opened(day) == ((old self).is_opened(day) or (verdict == :opened and days.has(day)))
+  }
+
+  for at, day in days {
+    invariant every other: Date {
+      @is_opened(other)
+        == ((old self).is_opened(other) or (verdict == :opened and days[..at].has(other)))
+    }
+
+    edit noted = @days.get_or_insert(day, verdict)
+    noted = combine(noted, verdict)
+  }
+}
+
+spec fn is_read_on(finding: Finding, day: Date, local: Zone) -> Bool {
+  finding.read_at is some(at) and day_of(at, local) == day
+}
+
+fn Diary.add(edit self, finding: Finding, surveyed: [Date], local: Zone) {
+  claim every day: Date {
+    @is_opened(day) == ((old self).is_opened(day) or is_read_on(finding, day, local))
+  }
+
+  @note(surveyed, :unopened)
+  if finding.blind is some(spot) { @note(days_of(spot.span, local), :unknown(spot.doubt)) }
+  if finding.read_at is some(at) { @note([day_of(at, local)], :opened) }
+}
+
+pub type Diaries { by_story: Map<Trail, Diary> = Map() }
+
+pub fn Diaries.new() -> Diaries { Diaries {} }
+
+pub spec fn Diaries.is_opened(self, story: Trail, day: Date) -> Bool {
+  @by_story.get(story) is some(diary) and diary.is_opened(day)
+}
+
+fn Diaries.add(edit self, clue: Clue, surveyed: [Date], local: Zone) {
+  claim every story: Trail {
+    every day: Date {
+      @is_opened(story, day)
+        == ((old self).is_opened(story, day)
+          or (clue.role == :story(story) and is_read_on(clue.finding, day, local)))
+    }
+  }
+
+  if clue.role is :story(trail) {
+    @by_story.get_or_insert(trail, Diary {}).add(clue.finding, surveyed, local)
+  }
+}
+
+// Returns the days with a read of any file.
+pub fn Diaries.add_between(edit self, earlier: Survey, later: Survey, local: Zone) -> Set<Date> {
+  claim every story: Trail {
+    every day: Date {
+      if @is_opened(story, day) {
+        (old self).is_opened(story, day)
+          or evidence.shows_read_on(earlier, later, story, day, local)
+      }
+    }
+  }
+
+  surveyed = days_of(Span { from: earlier.started, to: later.finished }, local)
+  var live_days = Set<Date>()
+  for clue in clues.between(earlier, later) {
+    invariant every story: Trail {
+      every day: Date {
+        if @is_opened(story, day) {
+          (old self).is_opened(story, day)
+            or evidence.shows_read_on(earlier, later, story, day, local)
+        }
+      }
+    }
+
+    if clue.finding.read_at is some(at) { live_days.add(day_of(at, local)) }
+    @add(clue, surveyed, local)
+  }
+
+  live_days
+}
+
+pub fn Diaries.get(self, story: Trail, day: Date) -> Verdict? {
+  @by_story.get(story)?.days.get(day)
+}
+
+pub fn Diaries.stories_during(self, days: [Date]) -> List<Trail> {
+  @by_story.keys().filter(story => days.any(day => @get(story, day) is not none))
+}

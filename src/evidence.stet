@@ -1,0 +1,58 @@
+// What the surveys have to show before a verdict may be given. The claims are stated in these
+// terms, which read the surveys directly, and share only `day_of` with the code that they judge.
+import time { Date }
+import zone { Zone }
+import ./calendar { day_of }
+import ./menu { Trail }
+import ./roles { is_own }
+import ./survey { Sighting, Survey }
+
+pub spec fn is_between(earlier: Survey, later: Survey, at: Moment) -> Bool {
+  earlier.started <= at <= later.finished
+}
+
+// Whether both looks found a file at one path, and it hadn't been replaced or changed.
+spec fn is_unchanged(before: Sighting, after: Sighting) -> Bool {
+  before.path == after.path
+    and before.state is some(was)
+    and after.state is some(now)
+    and was.id.inode == now.id.inode
+    and was.changed == now.changed
+}
+
+spec fn has_advanced_to(before: Sighting, after: Sighting, at: Moment) -> Bool {
+  before.state is some(was)
+    and after.state is some(now)
+    and was.accessed < at
+    and now.accessed == at
+}
+
+// Whether a file that was the story's own at both surveys was read at `at`, which is between them.
+pub spec fn shows_read(earlier: Survey, later: Survey, story: Trail, at: Moment) -> Bool {
+  is_between(earlier, later, at) and any before in earlier.sightings {
+    any after in later.sightings {
+      is_own(earlier, before, story)
+        and is_own(later, after, story)
+        and is_unchanged(before, after)
+        and has_advanced_to(before, after, at)
+    }
+  }
+}
+
+pub spec fn shows_read_on(
+  earlier: Survey,
+  later: Survey,
+  story: Trail,
+  day: Date,
+  local: Zone,
+) -> Bool {
+  any at: Moment {
+    day_of(at, local) == day and shows_read(earlier, later, story, at)
+  }
+}
+
+pub spec fn any_shows_read(surveys: [Survey], story: Trail, day: Date, local: Zone) -> Bool {
+  any at in 1..surveys.size {
+    shows_read_on(surveys[at - 1], surveys[at], story, day, local)
+  }
+}
