@@ -47,3 +47,7 @@ test "a file that has gone missing leaves a doubt" {
 test "a story with no file of its own is always in doubt" {
   expect ferry_findings(each("Ferry", "- map\nFerry\n - map"), _ => {}) == [blind(:no_own_file)]
 }
+
+test "a story with no file of its own leaves a doubt when it leaves the menu" {
+  expect ferry_findings("Ferry\nMill", kiosk => kiosk.outline = "Mill") == [blind(:changed)]
+}

@@ -28,12 +28,26 @@ type Diary { days: Map<Date, Verdict> = Map() }
 
 spec fn Diary.is_opened(self, day: Date) -> Bool { @days.get(day) == :opened }
 
+// Whether the day is opened or unknown. No later note can make such a day unopened.
+spec fn Diary.allows_visit(self, day: Date) -> Bool {
+  @days.get(day) is some(noted) and noted != :unopened
+}
+
 fn Diary.note(edit self, days: [Date], verdict: Verdict) {
   claim every day: Date {
     @is_opened(day) == ((old self).is_opened(day) or (verdict == :opened and days.has(day)))
   }
 
+  claim every day: Date {
+    @allows_visit(day) == ((old self).allows_visit(day) or (verdict != :unopened and days.has(day)))
+  }
+
   for at, day in days {
+    invariant every other: Date {
+      @allows_visit(other)
+        == ((old self).allows_visit(other) or (verdict != :unopened and days[..at].has(other)))
+    }
+
     invariant every other: Date {
       @is_opened(other)
         == ((old self).is_opened(other) or (verdict == :opened and days[..at].has(other)))
@@ -53,6 +67,13 @@ fn Diary.add(edit self, finding: Finding, surveyed: [Date], local: Zone) {
     @is_opened(day) == ((old self).is_opened(day) or is_read_on(finding, day, local))
   }
 
+  claim every at: Moment {
+    if (old self).allows_visit(day_of(at, local))
+        or (finding.blind is some(spot) and spot.span.has(at)) {
+      @allows_visit(day_of(at, local))
+    }
+  }
+
   @note(surveyed, :unopened)
   if finding.blind is some(spot) { @note(days_of(spot.span, local), :unknown(spot.doubt)) }
   if finding.read_at is some(at) { @note([day_of(at, local)], :opened) }
@@ -66,12 +87,24 @@ pub spec fn Diaries.is_opened(self, story: Trail, day: Date) -> Bool {
   @by_story.get(story) is some(diary) and diary.is_opened(day)
 }
 
+pub spec fn Diaries.allows_visit(self, story: Trail, at: Moment, local: Zone) -> Bool {
+  @by_story.get(story) is some(diary) and diary.allows_visit(day_of(at, local))
+}
+
 fn Diaries.add(edit self, clue: Clue, surveyed: [Date], local: Zone) {
   claim every story: Trail {
     every day: Date {
       @is_opened(story, day)
         == ((old self).is_opened(story, day)
           or (clue.role == :story(story) and is_read_on(clue.finding, day, local)))
+    }
+  }
+
+  claim every story: Trail {
+    every at: Moment {
+      if (old self).allows_visit(story, at, local) or clue.is_blind_to(story, at) {
+        @allows_visit(story, at, local)
+      }
     }
   }
 
@@ -91,9 +124,28 @@ pub fn Diaries.add_between(edit self, earlier: Survey, later: Survey, local: Zon
     }
   }
 
+  claim every story: Trail {
+    every at: Moment {
+      if (old self).allows_visit(story, at, local)
+          or evidence.could_hide_visit(earlier, later, story, at) {
+        @allows_visit(story, at, local)
+      }
+    }
+  }
+
   surveyed = days_of(Span { from: earlier.started, to: later.finished }, local)
   var live_days = Set<Date>()
-  for clue in clues.between(earlier, later) {
+  found = clues.between(earlier, later)
+  for done, clue in found {
+    invariant every story: Trail {
+      every at: Moment {
+        if (old self).allows_visit(story, at, local)
+            or clues.any_is_blind(found[..done], story, at) {
+          @allows_visit(story, at, local)
+        }
+      }
+    }
+
     invariant every story: Trail {
       every day: Date {
         if @is_opened(story, day) {

@@ -3,6 +3,7 @@
 import time { Date }
 import zone { Zone }
 import ./calendar { day_of }
+import ./findings { could_follow_read }
 import ./menu { Trail }
 import ./roles { is_own }
 import ./survey { Sighting, Survey }
@@ -52,7 +53,54 @@ pub spec fn shows_read_on(
 }
 
 pub spec fn any_shows_read(surveys: [Survey], story: Trail, day: Date, local: Zone) -> Bool {
-  any at in 1..surveys.size {
-    shows_read_on(surveys[at - 1], surveys[at], story, day, local)
+  any next in 1..surveys.size {
+    shows_read_on(surveys[next - 1], surveys[next], story, day, local)
+  }
+}
+
+// Whether the file at `path` was the story's own at both surveys, and can't have been read at `at`.
+pub spec fn is_unread(
+  earlier: Survey,
+  later: Survey,
+  story: Trail,
+  path: Text,
+  at: Moment,
+) -> Bool {
+  any before in earlier.sightings {
+    any after in later.sightings {
+      after.path == path
+        and is_own(earlier, before, story)
+        and is_own(later, after, story)
+        and is_unchanged(before, after)
+        and after.state is some(state)
+        and not could_follow_read(state, at)
+    }
+  }
+}
+
+spec fn has_own_file(survey: Survey, story: Trail) -> Bool {
+  any file in survey.sightings { is_own(survey, file, story) }
+}
+
+// Whether the story has a file of its own, and none that it had at either survey was read at `at`.
+spec fn rules_out_visit(earlier: Survey, later: Survey, story: Trail, at: Moment) -> Bool {
+  has_own_file(later, story)
+    and (every file in earlier.sightings {
+      if is_own(earlier, file, story) { is_unread(earlier, later, story, file.path, at) }
+    })
+    and (every file in later.sightings {
+      if is_own(later, file, story) { is_unread(earlier, later, story, file.path, at) }
+    })
+}
+
+pub spec fn could_hide_visit(earlier: Survey, later: Survey, story: Trail, at: Moment) -> Bool {
+  is_between(earlier, later, at)
+    and (earlier.stories.has(story) or later.stories.has(story))
+    and not rules_out_visit(earlier, later, story, at)
+}
+
+pub spec fn any_could_hide_visit(surveys: [Survey], story: Trail, at: Moment) -> Bool {
+  any next in 1..surveys.size {
+    could_hide_visit(surveys[next - 1], surveys[next], story, at)
   }
 }

@@ -39,7 +39,7 @@ fn objection(before: FileState, after: FileState, between: Span) -> Doubt? {
 }
 
 // Whether Linux could leave a file like this, if it was read at `at`.
-spec fn could_follow_read(file: FileState, at: Moment) -> Bool {
+pub spec fn could_follow_read(file: FileState, at: Moment) -> Bool {
   match file.recording {
     :every_read => file.accessed >= at
     :daily => file.accessed + 24h >= at

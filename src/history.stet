@@ -50,12 +50,34 @@ pub type History {
   local: ProofOnly<Zone>,
   sweeps: ProofOnly<List<Sweep>>,
 }
+  claim @surveys.first() is some(first) and @first_day == day_of(first.finished, @local)
+  claim @surveys.last() is some(last) and @last_day == day_of(last.started, @local)
   claim are_marked(@sweeps, @swept_days, @local)
   claim every story: Trail {
     every day: Date {
       if @diaries.is_opened(story, day) { evidence.any_shows_read(@surveys, story, day, @local) }
     }
   }
+  claim every story: Trail {
+    every at: Moment {
+      if evidence.any_could_hide_visit(@surveys, story, at) {
+        @diaries.allows_visit(story, at, @local)
+      }
+    }
+  }
+
+// Whether the day comes after that of the first survey, and before that of the last.
+pub spec fn History.is_surveyed(self, day: Date) -> Bool {
+  @surveys.first() is some(first)
+    and @surveys.last() is some(last)
+    and day_of(first.finished, @local) < day < day_of(last.started, @local)
+}
+
+pub spec fn History.could_hide_visit(self, story: Trail, day: Date) -> Bool {
+  any at: Moment {
+    day_of(at, @local) == day and evidence.any_could_hide_visit(@surveys, story, at)
+  }
+}
 
 pub spec fn History.has_own_read(self, story: Trail, day: Date) -> Bool {
   evidence.any_shows_read(@surveys, story, day, @local)
@@ -87,9 +109,18 @@ pub fn build<E>(count: Size, local: Zone, load: fn(Size) -> Survey fails E) -> H
 
   for position in 1..count {
     invariant surveys.size == position and surveys[position - 1] == latest
+    invariant first_day == day_of(surveys[0].finished, local)
     invariant every story: Trail {
       every day: Date {
         if diaries.is_opened(story, day) { evidence.any_shows_read(surveys, story, day, local) }
+      }
+    }
+
+    invariant every story: Trail {
+      every at: Moment {
+        if evidence.any_could_hide_visit(surveys, story, at) {
+          diaries.allows_visit(story, at, local)
+        }
       }
     }
 
@@ -124,6 +155,7 @@ pub fn History.verdict(self, story: Trail, day: Date) -> Verdict {
   // A day with a sweep is unknown for every story, whatever else was seen.
   claim if @has_sweep(day) or @swept_days.has(day) { result == :unknown(:sweep) }
   claim if result == :opened { @has_own_read(story, day) }
+  claim if result == :unopened { @is_surveyed(day) and not @could_hide_visit(story, day) }
 
   if @swept_days.has(day) { return :unknown(:sweep) }
   noted = @diaries.get(story, day) else return :unknown(:not_surveyed)

@@ -52,6 +52,15 @@ pub fn rows(history: History, days: [Date], quiet_days: QuietDays) -> List<Row> 
     }
   }
 
+  // A story never shows no sign of use on a day when the access times could have hidden a visit.
+  claim every row in result {
+    every at, day in days {
+      if row.verdicts[at] == :unopened {
+        history.is_surveyed(day) and not history.could_hide_visit(row.trail, day)
+      }
+    }
+  }
+
   history.stories_during(days).map(trail => row_for(history, trail, days, quiet_days))
 }
 
