@@ -21,6 +21,8 @@ ArchiveError is Shown {
 
 // Returns the surveys' names, oldest first. Any other file in the folder is left unopened.
 pub fn list(folder: Path) -> List<Text> {
+  claim never uses files except [io.list_names]
+
   io.list_names(folder).filter(name => zone.parse(name_pattern, name) is not none)
 }
 

@@ -26,6 +26,10 @@ claim never uses files except [
   system.time_zone,
 ]
 
+// Nothing is ever replaced or removed, whether it's a survey or a media file. The one write takes
+// only a name that's free.
+claim never uses files except [files.read, io.make_folders, io.lock, io.save_new]
+
 // Learns from file access times which of a kiosk's stories get opened.
 type Command =
   | survey(SurveyOptions)  // note when each media file was last read. Run it once a day
@@ -68,6 +72,13 @@ fn run_survey(options: SurveyOptions) -> u8 {
   claim before io.read_text(path, _) {
     inspect.is_among_media(path, options.media.path()) returned false
   }
+
+  // Nor is a survey saved among the media.
+  claim before archive.lock(path) {
+    inspect.is_among_media(path, options.media.path()) returned false
+  }
+
+  claim before archive.add(path, _) { archive.lock(path) returned _ }
 
   (outline, media, folder) = (options.menu.path(), options.media.path(), options.surveys.path())
   if inspect.is_among_media(outline, media) or inspect.is_among_media(folder, media) {

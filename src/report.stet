@@ -61,6 +61,18 @@ pub fn rows(history: History, days: [Date], quiet_days: QuietDays) -> List<Row> 
     }
   }
 
+  // A story seems neglected just if no day shows it opened, and enough show no sign of use.
+  claim every row in result {
+    (row.standing == :neglected)
+      == (not row.verdicts.has(:opened)
+        and row.verdicts.count(verdict => verdict == :unopened) >= quiet_days)
+  }
+
+  // No story in the latest menu is left out.
+  claim every story in history.latest.stories {
+    any row in result { row.trail == story }
+  }
+
   history.stories_during(days).map(trail => row_for(history, trail, days, quiet_days))
 }
 
