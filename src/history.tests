@@ -1,6 +1,7 @@
 import time
 import ./kiosk { Kiosk, on }
 import ./mounts { Recording }
+import ./survey { FileState }
 
 const outline = "- home\nFerry\n - film\n - caption\nMill\n - wheel"
 
@@ -82,84 +83,169 @@ test "a sweep that runs past midnight and past a survey spoils both days" {
 table Story | title: Str | files: Str {
   ferry     | "Ferry"    | "film map"
   mill      | "Mill"     | "wheel map"
-  nets      | "Nets"     | "nets"
+  nets      | "Nets"     | "nets link"
   town      | "Town"     | "map"
 }
 
+// The clocks change once, from `before` to `after`, at this time in UTC on day 4. Chile's change at
+// midnight, and St John's used to go back from 00:01 to 23:01.
+table Place  | at: Duration | before: Duration | after: Duration {
+  utc        | 0h           | 0h               | 0h
+  berlin_in  | 1h           | 1h               | 2h
+  berlin_out | 1h           | 2h               | 1h
+  chile_in   | 4h           | -4h              | -3h
+  chile_out  | 3h           | -3h              | -4h
+  st_johns   | 151m         | -150m            | -210m
+}
+
+fn offset_of(ahead: Duration) -> zone.Offset { zone.Offset { seconds: ahead.seconds(), name: "" } }
+
+fn Place.zone(self) -> Zone {
+  Zone.from_changes(offset_of(@before), [(on(4, @at), offset_of(@after))])
+}
+
+// The true days don't come from the code that's being tested.
+fn Place.clock(self, at: Moment) -> Moment {
+  at + if at < on(4, @at) { @before } else { @after }
+}
+
+fn Place.date(self, at: Moment) -> Date { time.date(@clock(at)) }
+
+// Returns the first moment of the next day.
+fn Place.midnight_after(self, now: Moment) -> Moment {
+  var at = now.round_down(30m) + 30m
+  while @date(at) <= @date(now) { at += 30m }
+  at
+}
+
+type Setup { is_strict: Bool, place: Place = :utc, has_decoy: Bool = false }
+type Media = home | film | wheel | nets | map | photo | decoy
+type FewMinutes = Int where 0 <= it <= 70
 type Minutes = Int where 0 <= it <= 2000
 
 type Event =
   | visit(Story)
   | wait(Minutes)
+  | wait_for_midnight(early: FewMinutes)
   | next_day  // a day passes, and a survey is taken
   | survey
   | backup
-  | replace_file(Story)
+  | replace_file(Media)
+  | toggle_missing(Media)  // the file is moved away, or back
+  | point_link(Media)      // the link that Nets shows is pointed at this file
+  | toggle_listed          // the story Mill leaves the menu, or comes back
   | remount(Recording)
   | toggle_loan  // the story Mill starts or stops showing Ferry's film as well
 
 type World {
   kiosk: Kiosk,
+  place: Place,
+  has_decoy: Bool,
   now: Moment,
   is_film_lent: Bool = false,
+  is_mill_listed: Bool = true,
+  moved_away: Map<Text, FileState> = Map(),
   surveys: List<Survey> = [],
   visits: Set<(Story, Date)> = Set(),
+  days_without_mill: Set<Date> = Set(),
 }
 
-fn files_of(story: Story, is_film_lent: Bool) -> List<Text> {
+fn World.new(setup: Setup) -> World {
+  all_files = "Any\n" + Media.all.map(file => " - {file.name}\n").join("")
+  var kiosk = Kiosk(all_files, if setup.is_strict { :every_read } else { :daily })
+  kiosk.links["link"] = "nets"
+  var world = World { kiosk, place: setup.place, has_decoy: setup.has_decoy, now: on(1) }
+  world.kiosk.outline = world.outline()
+  world
+}
+
+fn World.is_listed(self, story: Story) -> Bool { story != :mill or @is_mill_listed }
+
+fn World.files_of(self, story: Story) -> List<Text> {
   var files: List<Text> = story.files.words().map(name => "{name}")
-  if story == :mill and is_film_lent { files.push("film") }
+  if story == :mill and @is_film_lent { files.push("film") }
   files
 }
 
-fn outline_of(is_film_lent: Bool) -> Text {
+fn World.outline(self) -> Text {
   var text = "- home\n"
-  for story in Story.all {
+  if @has_decoy { text.add("! decoy\n") }
+  for story in Story.all.filter(story => @is_listed(story)) {
     text.add("{story.title}\n")
-    for name in files_of(story, is_film_lent) { text.add(" - {name}\n") }
+    for name in @files_of(story) { text.add(" - {name}\n") }
   }
 
   text
 }
 
-fn World.take_survey(edit self) { @surveys.push(@kiosk.survey(@now)) }
-
-// A survey follows each change of the mount or the menu, since no program could notice one that was
-// made and undone between two surveys.
-fn World.play(edit self, event: Event) {
-  @now += 1s
-  match event {
-    :visit(story) => {
-      @kiosk.read("home", @now)
-      for name in files_of(story, @is_film_lent) { @kiosk.read(name, @now) }
-      @visits.add((story, time.date(@now)))
-    }
-    :wait(minutes) => @now += 1m * minutes
-    :next_day => @now += 24h
-    :survey => {}
-    :backup => for name in @kiosk.files.keys() { @kiosk.read(name, @now) }
-    :replace_file(story) => {
-      edit file = @kiosk.file(files_of(story, false)[0])
-      (file.accessed, file.changed) = (@now, @now)
-    }
-    :remount(recording) => for _, edit file in @kiosk.files { file.recording = recording }
-    :toggle_loan => {
-      @is_film_lent = not @is_film_lent
-      @kiosk.outline = outline_of(@is_film_lent)
-    }
-  }
-
-  if event is :next_day | :survey | :remount(_) | :toggle_loan { @take_survey() }
+fn World.take_survey(edit self) {
+  @kiosk.outline = @outline()
+  @surveys.push(@kiosk.survey(@now))
 }
 
-fn expect_true_verdicts(is_strict: Bool, events: [Event]) {
-  kiosk = Kiosk(outline_of(false), if is_strict { :every_read } else { :daily })
-  var world = World { kiosk, now: on(1) }
+fn World.read(edit self, path: Str) {
+  if @kiosk.look_at(path) is not none { @kiosk.read(path, @now) }
+}
+
+fn World.wait_until(edit self, end: Moment) {
+  @now = max(@now, end)
+  if not @is_mill_listed { @days_without_mill.add(@place.date(@now)) }
+}
+
+// Renaming a file keeps its access time, and moves its ctime.
+fn World.toggle_missing(edit self, path: Str) {
+  if @kiosk.files.swap_remove(path) is some(file) {
+    @moved_away[path] = file
+  } else if @moved_away.swap_remove(path) is some(file) {
+    @kiosk.files[path] = FileState { ..file, changed: @now }
+  }
+}
+
+// A survey follows each change of the mount, the menu or a link, since no program could notice one
+// that was made and undone between two surveys.
+fn World.play(edit self, event: Event) {
+  @wait_until(@now + 1s)
+  match event {
+    :visit(story) => if @is_listed(story) {
+      @read("home")
+      for name in @files_of(story) { @read(name) }
+      @visits.add((story, @place.date(@now)))
+    }
+    :wait(minutes) => @wait_until(@now + 1m * minutes)
+    :wait_for_midnight(early) => @wait_until(@place.midnight_after(@now) - 1m * early)
+    :next_day => @wait_until(@now + 24h)
+    :survey => {}
+    :backup => for name in @kiosk.files.keys() { @read(name) }
+    :replace_file(media) => if edit @kiosk.files.get(media.name) is some(file) {
+      (file.accessed, file.changed) = (@now, @now)
+    }
+    :toggle_missing(media) => @toggle_missing(media.name)
+    :point_link(media) => @kiosk.links["link"] = media.name
+    :toggle_listed => @is_mill_listed = not @is_mill_listed
+    :remount(recording) => {
+      for _, edit file in @kiosk.files { file.recording = recording }
+      for _, edit file in @moved_away { file.recording = recording }
+    }
+    :toggle_loan => @is_film_lent = not @is_film_lent
+  }
+
+  if event is :next_day | :survey | :point_link(_) | :toggle_listed | :remount(_) | :toggle_loan {
+    @take_survey()
+  }
+}
+
+fn World.history(self) -> History {
+  build(@surveys.size, @place.zone(), position => @surveys[position])
+}
+
+fn expect_true_verdicts(setup: Setup, events: [Event]) {
+  var world = World(setup)
+  start = world.now
   for event in events { world.play(event) }
   world.play(:next_day)
 
-  history = build(world.surveys.size, Zone.new_utc(), position => world.surveys[position])
-  for day in time.date(on(0)).through(time.date(world.now + 24h)) {
+  history = world.history()
+  for day in time.date(start - 24h).through(time.date(world.now + 24h)) {
     for story in Story.all {
       match history.verdict([story.title], day) {
         :opened => expect world.visits.has((story, day))
@@ -168,15 +254,58 @@ fn expect_true_verdicts(is_strict: Bool, events: [Event]) {
       }
     }
   }
+
+  // A day on which visitors couldn't find a story doesn't count against it. Days 3 and 4 in
+  // St John's each come in two pieces, and can count if it was in the menu for one of them.
+  for day in world.days_without_mill {
+    if setup.place == :st_johns and time.date(on(3)) <= day <= time.date(on(4)) { continue }
+    expect history.verdict(["Mill"], day) != :unopened
+  }
 }
 
-test "no verdict contradicts what visitors really did" (is_strict: Bool, events: List<Event>) {
-  expect_true_verdicts(is_strict, events)
+test "no verdict contradicts what visitors really did" (setup: Setup, events: List<Event>) {
+  expect_true_verdicts(setup, events)
+}
+
+// Calling every day unknown would pass the test above.
+test "a quiet week is judged exactly, however the clocks change" {
+  var world = World(Setup { is_strict: true, place: each(Place.all) })
+  (visit_day, is_late) = (each(0..6), each(false, true))
+  world.play(:survey)
+  world.play(:wait_for_midnight(0))
+
+  var days = List<Date>()
+  for number in 0..6 {
+    world.play(:survey)
+    midnight = world.place.midnight_after(world.now)
+    days.push(world.place.date(world.now))
+    if number == visit_day and not is_late { world.play(:visit(:ferry)) }
+    world.now = midnight - 12h
+    world.play(:visit(:nets))
+    world.now = midnight - 2s
+    if number == visit_day and is_late { world.play(:visit(:ferry)) }
+    world.now = midnight
+  }
+
+  var ferry = List.filled(6, Verdict.unopened)
+  ferry[visit_day] = :opened
+
+  // In St John's, day 2 comes back for an hour after day 3's survey, and a later read hides that.
+  if world.place == :st_johns and visit_day == 3 and is_late { ferry[2] = :unknown(:hidden) }
+
+  world.play(:survey)
+  history = world.history()
+  for number, day in days {
+    expect history.verdict(["Ferry"], day) == ferry[number]
+    expect history.verdict(["Mill"], day) == :unopened
+    expect history.verdict(["Nets"], day) == :opened
+    expect history.verdict(["Town"], day) == :unknown(:no_own_file)
+  }
 }
 
 test "a backup that relatime half hid is caught after a remount" {
   last = each(Event.survey, Event.visit(:town))
-  expect_true_verdicts(false, [
+  expect_true_verdicts(Setup { is_strict: false }, [
     :visit(:mill),
     :survey,
     :wait(90),
@@ -187,7 +316,7 @@ test "a backup that relatime half hid is caught after a remount" {
 }
 
 test "a backup is caught after one of its access times was set back" {
-  expect_true_verdicts(true, [
+  expect_true_verdicts(Setup { is_strict: true }, [
     :survey,
     :wait(90),
     :backup,

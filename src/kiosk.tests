@@ -9,7 +9,7 @@ pub fn on(day: Int, time_of_day: Duration = 0s) -> Moment {
   time.Date { year: 2027, month: 2, day: 28 }.start_of_day() + 24h * day + time_of_day
 }
 
-pub data Kiosk { outline: Text, files: Map<Text, FileState> }
+pub data Kiosk { outline: Text, files: Map<Text, FileState>, links: Map<Text, Text> = Map() }
 
 // Every file starts out last read long ago.
 pub fn Kiosk.new(outline: Str, recording: Recording = :daily) -> Kiosk {
@@ -22,12 +22,15 @@ pub fn Kiosk.new(outline: Str, recording: Recording = :daily) -> Kiosk {
   Kiosk { outline, files }
 }
 
+pub fn Kiosk.target_of(self, path: Str) -> Text { @links.get(path) else path }
+pub fn Kiosk.look_at(self, path: Str) -> FileState? { @files.get(@target_of(path)) }
+
 pub fn Kiosk.file(self, path: Str) -> edit FileState {
   @files.get(path) else panic("the kiosk has no {path}")
 }
 
 pub fn Kiosk.read(edit self, path: Str, at: Moment) {
-  edit file = @file(path)
+  edit file = @file(@target_of(path))
   is_recorded = match file.recording {
     :every_read => true
     :daily | :lossy => file.accessed <= file.changed or at - file.accessed >= 24h
@@ -41,7 +44,7 @@ pub fn Kiosk.read(edit self, path: Str, at: Moment) {
 pub fn Kiosk.survey(self, at: Moment) -> Survey {
   tree = menu.parse(@outline)
   sightings = tree.entries.map(entry => {
-    Sighting { path: entry.path, owner: entry.owner, state: @files.get(entry.path) }
+    Sighting { path: entry.path, owner: entry.owner, state: @look_at(entry.path) }
   })
 
   Survey { started: at, finished: at, stories: tree.stories, sightings }
