@@ -26,9 +26,12 @@
 - A story can be opened on the days of the first and last surveys, but can't be called unopened then.
 - A file proves nothing between two surveys if its inode or ctime changed, as after a chmod or a
   backup that restores access times, or if its access time went back or lies in the future.
+- A read while a survey is running proves no visit, since a link could have changed meanwhile.
 - Reads with no pause of over an hour form a run. A run is a sweep if it has a decoy, 3 stories in
   2 seconds, half the stories in 10 minutes (at least 3, and 20 are always enough), or 90% of the
   files with no decoy left alone. Files that couldn't have shown a read are left out of those shares.
+- Whether a run left a file alone is judged by the first survey that's over an hour after it, or by
+  the latest until there's one. So the next survey can turn an opened day into a swept one.
 - A link that ends outside the media folder isn't followed, and is reported like a missing file.
 - No survey is saved if no media file is found, the disk fails, or the clock is behind the latest one.
 - A damaged survey stops a report, which names it. Old surveys are never deleted.

@@ -15,10 +15,18 @@ pub spec fn any_is_blind(clues: [Clue], story: Trail, at: Moment) -> Bool {
   any clue in clues { clue.is_blind_to(story, at) }
 }
 
-fn compare_files(before: read File?, after: File, span: Span) -> Finding {
+// `span` includes the two surveys, and `gap` is just the time between them.
+fn compare_files(before: read File?, after: File, span: Span, gap: Span) -> Finding {
   earlier = before else return Finding.blind_during(span, :changed)
   if earlier.state is some(old_state) and after.state is some(new_state) {
-    findings.compare(old_state, new_state, span)
+    finding = findings.compare(old_state, new_state, span)
+
+    // A link can change while a survey runs, so it can't say whose a file was during that time.
+    if finding.read_at is some(at) and gap.has(at) {
+      finding
+    } else {
+      Finding { blind: finding.blind }
+    }
   } else {
     Finding.blind_during(span, :missing)
   }
@@ -52,16 +60,16 @@ fn files_in(survey: Survey) -> Files {
   Map.of(roles.assign(survey), file => ((file.path, file.role), file))
 }
 
-fn compare_all(old_files: Files, new_files: Files, span: Span) -> List<Clue> {
+fn compare_all(old_files: Files, new_files: Files, span: Span, gap: Span) -> List<Clue> {
   claim every clue in result {
     clue.finding.read_at is none or any key, file in new_files {
-      clue.role == file.role and clue.finding == compare_files(old_files.get(key), file, span)
+      clue.role == file.role and clue.finding == compare_files(old_files.get(key), file, span, gap)
     }
   }
 
   claim every key, file in new_files {
     any clue in result {
-      clue.role == file.role and clue.finding == compare_files(old_files.get(key), file, span)
+      clue.role == file.role and clue.finding == compare_files(old_files.get(key), file, span, gap)
     }
   }
 
@@ -73,7 +81,10 @@ fn compare_all(old_files: Files, new_files: Files, span: Span) -> List<Clue> {
 
   var clues = List<Clue>()
   for key, file in new_files {
-    clues.push(Clue { role: file.role, finding: compare_files(old_files.get(key), file, span) })
+    clues.push(Clue {
+      role: file.role,
+      finding: compare_files(old_files.get(key), file, span, gap),
+    })
   }
 
   // A file that a story has lost may have taken the only trace of a visit with it.
@@ -123,9 +134,10 @@ pub fn between(earlier: Survey, later: Survey) -> List<Clue> {
   }
 
   span = Span { from: earlier.started, to: later.finished }
+  gap = Span { from: earlier.finished, to: later.started }
   (old_files, new_files) = (files_in(earlier), files_in(later))
 
-  compared = compare_all(old_files, new_files, span)
+  compared = compare_all(old_files, new_files, span, gap)
   prove every clue in compared {
     if clue.role is :story(trail) and clue.finding.read_at is some(at) {
       evidence.shows_read(earlier, later, trail, at)

@@ -51,3 +51,11 @@ test "a story with no file of its own is always in doubt" {
 test "a story with no file of its own leaves a doubt when it leaves the menu" {
   expect ferry_findings("Ferry\nMill", kiosk => kiosk.outline = "Mill") == [blind(:changed)]
 }
+
+test "a read while either survey was running proves no visit, and rules none out" {
+  var kiosk = Kiosk("Ferry\n - film")
+  earlier = Survey { ..kiosk.survey(on(1)), finished: on(1, 2m) }
+  kiosk.read("film", each(on(1, 1m), on(2) - 1m))
+  later = Survey { ..kiosk.survey(on(2)), started: on(2) - 2m }
+  expect between(earlier, later).map(clue => clue.finding) == [blind(:hidden)]
+}

@@ -8,10 +8,6 @@ import ./menu { Trail }
 import ./roles { is_own }
 import ./survey { Sighting, Survey }
 
-pub spec fn is_between(earlier: Survey, later: Survey, at: Moment) -> Bool {
-  earlier.started <= at <= later.finished
-}
-
 // Whether both looks found a file at one path, and it hadn't been replaced or changed.
 spec fn is_unchanged(before: Sighting, after: Sighting) -> Bool {
   before.path == after.path
@@ -30,7 +26,7 @@ spec fn has_advanced_to(before: Sighting, after: Sighting, at: Moment) -> Bool {
 
 // Whether a file that was the story's own at both surveys was read at `at`, which is between them.
 pub spec fn shows_read(earlier: Survey, later: Survey, story: Trail, at: Moment) -> Bool {
-  is_between(earlier, later, at) and any before in earlier.sightings {
+  earlier.finished <= at <= later.started and any before in earlier.sightings {
     any after in later.sightings {
       is_own(earlier, before, story)
         and is_own(later, after, story)
@@ -94,7 +90,7 @@ spec fn rules_out_visit(earlier: Survey, later: Survey, story: Trail, at: Moment
 }
 
 pub spec fn could_hide_visit(earlier: Survey, later: Survey, story: Trail, at: Moment) -> Bool {
-  is_between(earlier, later, at)
+  earlier.started <= at <= later.finished
     and (earlier.stories.has(story) or later.stories.has(story))
     and not rules_out_visit(earlier, later, story, at)
 }

@@ -121,6 +121,7 @@ fn Place.midnight_after(self, now: Moment) -> Moment {
 type Setup { is_strict: Bool, place: Place = :utc, has_decoy: Bool = false }
 type Media = home | film | wheel | nets | map | photo | decoy
 type FewMinutes = Int where 0 <= it <= 70
+type Pause = Int where 0 <= it <= 10  // in minutes, so a backup takes up to an hour
 type Minutes = Int where 0 <= it <= 2000
 
 type Event =
@@ -129,13 +130,17 @@ type Event =
   | wait_for_midnight(early: FewMinutes)
   | next_day  // a day passes, and a survey is taken
   | survey
+  | slow_survey(Pause)  // it goes on during the events that follow
   | backup
+  | slow_backup(first: Media, Pause)  // and so does this
   | replace_file(Media)
   | toggle_missing(Media)  // the file is moved away, or back
   | point_link(Media)      // the link that Nets shows is pointed at this file
   | toggle_listed          // the story Mill leaves the menu, or comes back
   | remount(Recording)
   | toggle_loan  // the story Mill starts or stops showing Ferry's film as well
+
+type Step = back_up(Media) | look(sighting: Size) | save_survey
 
 type World {
   kiosk: Kiosk,
@@ -145,6 +150,8 @@ type World {
   is_film_lent: Bool = false,
   is_mill_listed: Bool = true,
   moved_away: Map<Text, FileState> = Map(),
+  steps: List<(Moment, Step)> = [],  // what backups and surveys have yet to do
+  underway: Survey? = none,
   surveys: List<Survey> = [],
   visits: Set<(Story, Date)> = Set(),
   days_without_mill: Set<Date> = Set(),
@@ -178,18 +185,51 @@ fn World.outline(self) -> Text {
   text
 }
 
-fn World.take_survey(edit self) {
-  @kiosk.outline = @outline()
-  @surveys.push(@kiosk.survey(@now))
-}
-
 fn World.read(edit self, path: Str) {
   if @kiosk.look_at(path) is not none { @kiosk.read(path, @now) }
 }
 
+fn World.take_step(edit self, step: Step) {
+  match step {
+    :back_up(media) => @read(media.name)
+    :look(position) => {
+      edit survey = @underway else panic("a survey is under way")
+      survey.sightings[position].state = @kiosk.look_at(survey.sightings[position].path)
+    }
+    :save_survey => @surveys.push(@underway.take() else panic("a survey is under way"))
+  }
+}
+
 fn World.wait_until(edit self, end: Moment) {
+  @steps.sort_by(step => step.0)
+  while @steps.first() is some((at, step)) and at <= end {
+    @now = at
+    @take_step(step)
+    @steps.remove(0)
+  }
+
   @now = max(@now, end)
   if not @is_mill_listed { @days_without_mill.add(@place.date(@now)) }
+}
+
+// A survey waits for the one before it, as it would for the lock.
+fn World.start_survey(edit self, pause: Duration) {
+  if @underway?.finished is some(end) { @wait_until(end) }
+  @kiosk.outline = @outline()
+  var survey = @kiosk.survey(@now)
+  survey.finished = @now + pause * (survey.sightings.size + 1)
+  for position in 0..survey.sightings.size {
+    @steps.push((@now + pause * (position + 1), :look(position)))
+  }
+
+  @steps.push((survey.finished, :save_survey))
+  @underway = survey
+}
+
+fn World.start_backup(edit self, first: Media, pause: Duration) {
+  for turn in 0..Media.all.size {
+    @steps.push((@now + pause * turn, :back_up(Media.all[(Int(first) + turn) % Media.all.size])))
+  }
 }
 
 // Renaming a file keeps its access time, and moves its ctime.
@@ -215,7 +255,9 @@ fn World.play(edit self, event: Event) {
     :wait_for_midnight(early) => @wait_until(@place.midnight_after(@now) - 1m * early)
     :next_day => @wait_until(@now + 24h)
     :survey => {}
-    :backup => for name in @kiosk.files.keys() { @read(name) }
+    :slow_survey(pause) => @start_survey(1m * pause)
+    :backup => @start_backup(:home, 0s)
+    :slow_backup(first, pause) => @start_backup(first, 1m * pause)
     :replace_file(media) => if edit @kiosk.files.get(media.name) is some(file) {
       (file.accessed, file.changed) = (@now, @now)
     }
@@ -230,8 +272,10 @@ fn World.play(edit self, event: Event) {
   }
 
   if event is :next_day | :survey | :point_link(_) | :toggle_listed | :remount(_) | :toggle_loan {
-    @take_survey()
+    @start_survey(0s)
   }
+
+  @wait_until(@now)
 }
 
 fn World.history(self) -> History {
@@ -325,5 +369,40 @@ test "a backup is caught after one of its access times was set back" {
     :remount(:date_only),
     :visit(:nets),
     :remount(:every_read),
+  ])
+}
+
+test "a backup is caught when it overlaps a survey, a remount or a change of a link" {
+  events: List<Event> = each(
+    [:backup, :wait_for_midnight(0), :slow_backup(:wheel, 1), :remount(:every_read)],
+    [:slow_survey(4), :slow_backup(:decoy, 6)],
+    [:remount(:frozen), :slow_backup(:home, 6), :remount(:daily)],
+    [
+      :wait_for_midnight(2),
+      :remount(:date_only),
+      :slow_backup(:home, 1),
+      :wait_for_midnight(0),
+      :remount(:every_read),
+      :point_link(:home),
+    ],
+    [
+      :wait_for_midnight(0),
+      :slow_backup(:film, 1),
+      :toggle_loan,
+      :wait_for_midnight(0),
+      :backup,
+      :point_link(:film),
+    ],
+  )
+  expect_true_verdicts(Setup { is_strict: false, place: each(Place.all) }, events)
+}
+
+test "a link that changes during a survey proves no visit" {
+  expect_true_verdicts(Setup { is_strict: false }, [
+    :point_link(:film),
+    :slow_survey(1),
+    :wait(2),
+    :visit(:nets),
+    :point_link(:photo),
   ])
 }

@@ -3,6 +3,7 @@
 // Reads are split into runs wherever the kiosk fell quiet. A sign anywhere in a run condemns all of
 // it, so a sweep is caught whole even if it slows down or carries on past midnight or a survey.
 import ./findings { Span }
+import ./mounts { Recording }
 import ./roles { Role }
 import ./survey { FileState, Survey }
 
@@ -20,7 +21,7 @@ pub data Sweep { span: Span, sign: Sign }
 
 // A file in one role. Reads refer to it by its position, since there can be millions of them.
 type Source { path: Text, role: Role }
-type Read { at: Moment, source: Size, survey: Size }
+type Read { at: Moment, source: Size }
 
 // A time in which nothing read the source. If it has no end, it lasted until the survey.
 type Unread { source: Size, since: Moment, until: Moment? = none }
@@ -29,21 +30,47 @@ fn Unread.covers(self, from: Moment, to: Moment) -> Bool {
   @since < from and if @until is some(end) { to < end } else { true }
 }
 
-// What the survey at `at` saw of a file. Nothing read the file after `unread_since`.
-type Look { at: Moment, accessed: Moment, lag: Duration, unread_since: Moment }
+// What the survey at `at` saw of a file. Nothing read the file after `unread_since`. Until
+// `unwatched_until` its path was out of the menu, led elsewhere, or was on a disk that showed no
+// reads.
+type Look {
+  at: Moment,
+  inode: Int,
+  accessed: Moment,
+  lag: Duration,
+  unread_since: Moment,
+  unwatched_until: Moment?,
+}
 
-fn Look.new(at: Moment, file: FileState, before: Look?) -> Look {
+fn Look.new(survey: Survey, file: FileState, before: Look?, previous_start: Moment?) -> Look {
+  was_watched = if before is some(look) {
+    look.at == previous_start and look.inode == file.id.inode
+  } else {
+    previous_start is none
+  }
+
+  unwatched_until = if was_watched { before?.unwatched_until } else { survey.finished }
   var hidden_until = file.accessed + file.recording.lag
+  if unwatched_until is some(end) { hidden_until = max(hidden_until, end) }
 
   // The disk may have been remounted since the read, or the access time may have been set back.
   if before is some(look) {
     has_advanced = file.accessed > look.accessed
     earlier_limit = if has_advanced { file.accessed + look.lag } else { look.unread_since }
     hidden_until = max(hidden_until, earlier_limit)
+  } else {
+    hidden_until = max(hidden_until, min(file.accessed + Recording.daily.lag, survey.finished))
   }
 
   unread_since = max(hidden_until, file.changed)
-  Look { at, accessed: file.accessed, lag: file.recording.lag, unread_since }
+  Look {
+    at: survey.started,
+    inode: file.id.inode,
+    accessed: file.accessed,
+    lag: file.recording.lag,
+    unread_since,
+    unwatched_until,
+  }
 }
 
 pub type ReadLog {
@@ -51,6 +78,7 @@ pub type ReadLog {
   positions: Map<Source, Size> = Map(),
   last_looks: Map<Text, Look> = Map(),
   unread: List<List<Unread>> = [],  // by survey
+  starts: List<Moment> = [],        // by survey
   reads: List<Read> = [],
 }
 
@@ -65,6 +93,7 @@ fn ReadLog.position_of(edit self, source: Source) -> Size {
 // This also keeps reads that prove no visit, such as those from before the first survey, since they
 // can still give a sweep away.
 pub fn ReadLog.add(edit self, survey: Survey) {
+  previous_start: Moment? = @starts.last()
   var unread = List<Unread>()
   for file in Set.of(roles.assign(survey)) {
     state = file.state else continue
@@ -72,17 +101,19 @@ pub fn ReadLog.add(edit self, survey: Survey) {
 
     source = @position_of(Source { path: file.path, role: file.role })
     last_look = @last_looks.get(file.path)
-    look = Look(survey.started, state, last_look)
+    look = Look(survey, state, last_look, previous_start)
     unread.push(Unread { source, since: look.unread_since })
 
     // A new file's access time is when it was made, which isn't a read.
     at = state.accessed
     if last_look?.accessed != at and state.changed < at <= survey.finished {
-      @reads.push(Read { at, source, survey: @unread.size })
+      @reads.push(Read { at, source })
 
       // relatime records one read in a day, so one this soon can't have overwritten another.
       if last_look is some(before) and at < before.at + min(before.lag, look.lag) {
-        unread.push(Unread { source, since: max(before.unread_since, state.changed), until: at })
+        since =
+          max(before.unread_since, max(state.changed, look.unwatched_until else state.changed))
+        unread.push(Unread { source, since, until: at })
       }
     }
 
@@ -90,6 +121,7 @@ pub fn ReadLog.add(edit self, survey: Survey) {
   }
 
   @unread.push(unread)
+  @starts.push(survey.started)
 }
 
 fn ReadLog.is_story(self, source: Size) -> Bool { @sources[source].role is :story(_) }
@@ -121,10 +153,11 @@ fn ReadLog.most_stories_within(self, run: [Read], length: Duration) -> Int {
 // Returns the sources that a run surely left alone. That excludes any whose trace a later read may
 // have overwritten, or relatime may have hidden, which for a nightly backup can be nearly all.
 fn ReadLog.untouched_by(self, run: [Read]) -> List<Size> {
-  // The run may have begun with reads that left no trace.
-  start = run[0].at - longest_pause
-  last = run[run.size - 1]
-  gaps = @unread[last.survey].filter(gap => gap.covers(start, last.at))
+  // The run may have begun or ended with reads that left no trace, so a survey that was taken
+  // before it was over can't vouch for a file. The latest has to do until there's another.
+  (start, end) = (run[0].at - longest_pause, run[run.size - 1].at + longest_pause)
+  survey = @starts.find_where(started => started > end) else (@starts.size - 1)
+  gaps = @unread[survey].filter(gap => gap.covers(start, end))
   Set.of(gaps.map(gap => gap.source)).keys()
 }
 

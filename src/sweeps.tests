@@ -86,3 +86,23 @@ test "a backup is caught when visitors have overwritten most of its traces" {
 
   expect sweeps.map(sweep => sweep.span.from) == [on(1, 2h + 9m)]
 }
+
+test "a backup is caught when visitors overwrite all that it read after a survey" {
+  sweeps = sweeps_in(numbered_outline(10), :every_read, (kiosk, day) => if day == 1 {
+    kiosk.read("9", on(2) - 1m)
+  } else {
+    kiosk.read_first(9, on(2, 1m), 1m)
+    kiosk.read_first(9, on(2, 10h), 61m)
+  })
+
+  expect sweeps.map(sweep => sweep.span.from) == [on(2) - 1m]
+}
+
+test "a visit just before a survey isn't a sweep" {
+  (recording, visit_day) = (each(Recording.daily, Recording.every_read), each(1, 2))
+  sweeps = sweeps_in(numbered_outline(10), recording, (kiosk, day) => {
+    if day == visit_day { kiosk.read("9", on(day + 1) - 1m) }
+  })
+
+  expect sweeps.is_empty()
+}
