@@ -1,4 +1,5 @@
 import system { FakeDisk, FileTime }
+import tasks
 
 with Fs, Disk, FileInfo, FileControl = FakeDisk.new()
 
@@ -42,4 +43,22 @@ test "a file that can't be examined doesn't stop the survey" {
   (found, problems) = survey_of(["gone.mp4", "folder", "folder/a.mp4"])
   expect found.sightings.map(file => file.state is none) == [true, true, false]
   expect problems == ["gone.mp4: no such file or folder", "folder: {system.FsError.is_folder}"]
+}
+
+test "a survey notes the ctime, which moves when a backup puts the other times back" {
+  Fs.files["media/a.mp4"] = [1]
+  var states = List<FileState>()
+  for _ in 0..2 {
+    file_details.set_times("media/a.mp4", FileTime.from_seconds(5), FileTime.from_seconds(900))
+    states.push(survey_of(["a.mp4"]).0.sightings[0].state else panic("the file is there"))
+    _ = tasks.sleep(1h)
+  }
+
+  expect states[0].accessed == states[1].accessed and states[0].changed < states[1].changed
+}
+
+test "a failing disk stops the survey" {
+  Fs.files["media/a.mp4"] = [1]
+  FileInfo.stat.answer_next(:failed(:other))
+  expect survey_of(["a.mp4"]) fails io.Error { .. }
 }
