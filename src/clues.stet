@@ -101,7 +101,8 @@ fn stories_without_files(stories: [Trail], files: Files) -> List<Trail> {
     result.has(story) or any _, file in files { file.role == :story(story) }
   }
 
-  represented = Set.of(files.map((_, file) => file.role))
+  var represented = Set<Role>()
+  for _, file in files { represented.add(file.role) }
   stories.filter(trail => not represented.has(:story(trail)))
 }
 

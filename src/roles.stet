@@ -27,6 +27,7 @@ fn find_shared<K: Key + Copy>(sightings: [Sighting], key_of: fn(Sighting) -> K) 
   }
 
   var first_owners = Map<K, Owner>(), shared = Set<K>()
+  first_owners.reserve(sightings.size)
   for at, file in sightings {
     invariant every seen in sightings[..at] {
       shared.has(key_of(seen)) or first_owners.get(key_of(seen)) == seen.owner
@@ -76,7 +77,7 @@ pub fn assign(survey: Survey) -> List<File> {
   }
 
   // Paths count too, since a file can be replaced or removed between two of one survey's looks.
-  shared_paths = find_shared(survey.sightings, file => file.path)
+  shared_paths = find_shared(survey.sightings, file => file.path[..])
   shared_ids = find_shared(survey.sightings, file => file.state?.id)
   survey.sightings.map(file => {
     is_shared =

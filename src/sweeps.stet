@@ -95,12 +95,14 @@ fn ReadLog.position_of(edit self, source: Source) -> Size {
 pub fn ReadLog.add(edit self, survey: Survey) {
   previous_start: Moment? = @starts.last()
   var unread = List<Unread>()
-  for file in Set.of(roles.assign(survey)) {
+  for file in roles.assign(survey) {
     state = file.state else continue
     if not state.recording.shows_reads { continue }
 
-    source = @position_of(Source { path: file.path, role: file.role })
     last_look = @last_looks.get(file.path)
+    if last_look?.at == survey.started { continue }  // The menu lists it more than once.
+
+    source = @position_of(Source { path: file.path, role: file.role })
     look = Look(survey, state, last_look, previous_start)
     unread.push(Unread { source, since: look.unread_since })
 

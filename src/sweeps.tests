@@ -106,3 +106,7 @@ test "a visit just before a survey isn't a sweep" {
 
   expect sweeps.is_empty()
 }
+
+test "a decoy that's listed twice still tells a busy day from a sweep" {
+  expect signs_of(numbered_outline(20) + "! decoy\n! decoy", 20, 30m) == []
+}
