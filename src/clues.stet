@@ -147,6 +147,9 @@ pub fn between(earlier: Survey, later: Survey) -> List<Clue> {
 
   fileless = doubt_each(stories_without_files(later.stories, new_files), span, :no_own_file)
   removed = doubt_each(stories_removed(earlier, later), span, :changed)
+
+  // If none of a story's files is blind to a moment, they all rule out a read then. So a visit
+  // could be hidden only if it has no files, or has left the menu.
   prove every story: Trail {
     every at: Moment {
       if evidence.could_hide_visit(earlier, later, story, at) {
@@ -158,29 +161,11 @@ pub fn between(earlier: Survey, later: Survey) -> List<Clue> {
   } by {
     if evidence.could_hide_visit(earlier, later, story, at)
         and not any_is_blind(compared, story, at) {
-      prove every key, file in new_files {
-        if file.role == :story(story) { evidence.is_unread(earlier, later, story, key.0, at) }
-      }
-
-      prove every key, file in old_files {
-        if file.role == :story(story) { new_files.has(key) }
-      }
-
       prove every path: Text {
         if new_files.has((path, :story(story))) or old_files.has((path, :story(story))) {
           evidence.is_unread(earlier, later, story, path, at)
         }
       }
-
-      prove every seen in later.sightings {
-        if is_own(later, seen, story) { evidence.is_unread(earlier, later, story, seen.path, at) }
-      }
-
-      prove every seen in earlier.sightings {
-        if is_own(earlier, seen, story) { evidence.is_unread(earlier, later, story, seen.path, at) }
-      }
-
-      prove every _, file in new_files { file.role != :story(story) }
     }
   }
 

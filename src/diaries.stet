@@ -146,15 +146,6 @@ pub fn Diaries.add_between(edit self, earlier: Survey, later: Survey, local: Zon
       }
     }
 
-    invariant every story: Trail {
-      every day: Date {
-        if @is_opened(story, day) {
-          (old self).is_opened(story, day)
-            or evidence.shows_read_on(earlier, later, story, day, local)
-        }
-      }
-    }
-
     if clue.finding.read_at is some(at) { live_days.add(day_of(at, local)) }
     @add(clue, surveyed, local)
   }

@@ -109,7 +109,6 @@ pub fn build<E>(count: Size, local: Zone, load: fn(Size) -> Survey fails E) -> H
 
   for position in 1..count {
     invariant surveys.size == position and surveys[position - 1] == latest
-    invariant first_day == day_of(surveys[0].finished, local)
     invariant every story: Trail {
       every day: Date {
         if diaries.is_opened(story, day) { evidence.any_shows_read(surveys, story, day, local) }
