@@ -1,4 +1,5 @@
 import time
+import ./findings { Span }
 import ./kiosk { Kiosk, on }
 import ./mounts { Recording }
 import ./survey { FileState }
@@ -77,6 +78,12 @@ test "a sweep that runs past midnight and past a survey spoils both days" {
   ]
   expect ferry_days(:daily, sweep)
     == [partial, :unknown(:sweep), :unknown(:sweep), :unknown(:hidden), partial]
+}
+
+test "a day with several sweeps is given the surest sign" {
+  span = Span { from: on(1), to: on(1, 1h) }
+  found = [Sign.blanket, :decoy, :burst].map(sign => Sweep { span, sign })
+  expect days_swept_by(found, Zone.new_utc()).values() == [:decoy]
 }
 
 // The rest of this file plays out what really happens at a kiosk, and holds the verdicts to that.

@@ -173,6 +173,13 @@ test "the spreadsheet says why each unknown day is unknown" with scenarios {
   })
 }
 
+test "TZ decides which day a read falls on" with scenarios {
+  scenarios.run(main, autostart: false, settings: ["TZ=NZST-12"], () => {
+    save_surveys(:daily)
+    expect run_command("report --surveys log").stdout.contains("most recently on 2027-03-11")
+  })
+}
+
 test "the period and the days needed decide what seems neglected" with scenarios {
   with_kiosk(() => {
     save_surveys(:daily)

@@ -110,3 +110,13 @@ test "a visit just before a survey isn't a sweep" {
 test "a decoy that's listed twice still tells a busy day from a sweep" {
   expect signs_of(numbered_outline(20) + "! decoy\n! decoy", 20, 30m) == []
 }
+
+test "a backup is caught when a frozen disk hid most of it" {
+  var kiosk = Kiosk(numbered_outline(10)), log = ReadLog()
+  log.add(kiosk.survey(on(1)))
+  log.add(Kiosk(kiosk.outline, :frozen).survey(on(2)))
+  log.add(kiosk.survey(on(3)))
+  kiosk.read("9", on(3, 1m))
+  log.add(kiosk.survey(on(4)))
+  expect log.find_sweeps().map(sweep => sweep.span.from) == [on(3, 1m)]
+}

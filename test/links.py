@@ -3,6 +3,7 @@
 import json
 import os
 import subprocess
+from datetime import datetime
 from pathlib import Path
 
 os.mkdir("media")
@@ -25,7 +26,10 @@ outcome = subprocess.run(command, capture_output=True, text=True)
 assert outcome.returncode == 1, outcome
 
 [saved] = Path("log").iterdir()
-sightings = json.loads(saved.read_text())["sightings"]
-inodes = {file["path"]: file["state"]["id"]["inode"] for file in sightings if "state" in file}
-assert inodes == dict.fromkeys(names_of_map, os.stat("media/map").st_ino), inodes
+survey = json.loads(saved.read_text())
+assert datetime.fromisoformat(survey["started"]) < datetime.fromisoformat(survey["finished"])
+
+ids = {file["path"]: file["state"]["id"] for file in survey["sightings"] if "state" in file}
+stat = os.stat("media/map")
+assert ids == dict.fromkeys(names_of_map, {"device": stat.st_dev, "inode": stat.st_ino}), ids
 assert all(f"can't examine {name}:" in outcome.stderr for name in unexamined), outcome.stderr
