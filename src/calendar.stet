@@ -3,7 +3,12 @@ import time { Date }
 import zone { Zone }
 import ./findings { Span }
 
-pub fn day_of(at: Moment, local: Zone) -> Date { time.date(at + 1s * local.offset_at(at).seconds) }
+pub fn day_of(at: Moment, local: Zone) -> Date {
+  // The other claims rely on this being the date that the museum's clocks show.
+  claim if time.min_millis <= at.ms() <= time.max_millis { result == local.to_local(at).date }
+
+  time.date(at + 1s * local.offset_at(at).seconds)
+}
 
 // A day is listed twice if the clocks change on it.
 pub fn days_of(span: Span, local: Zone) -> List<Date> {
