@@ -7,6 +7,10 @@
   the period. That's a guess, so it's an option.
 - **What counts as a sweep?** No real kiosk's data was at hand. The signs lean toward calling a busy
   day unknown, rather than calling a backup a visit.
+- **Should one file that can't be examined cast doubt on every story?** It could be another name for
+  some other story's file, which then passes for unshared, against rule 2. Doubting them all would
+  let one bad link blank the whole report, so only its own story is doubted, and the survey exits
+  with 1.
 
 ## Rules that must always hold
 1. Media files are never opened, and never changed.
@@ -33,5 +37,6 @@
 - Whether a run left a file alone is judged by the first survey that's over an hour after it, or by
   the latest until there's one. So the next survey can turn an opened day into a swept one.
 - A link that ends outside the media folder isn't followed, and is reported like a missing file.
+- A menu that has other hard links is refused if any part of the media folder can't be listed.
 - No survey is saved if no media file is found, the disk fails, or the clock is behind the latest one.
 - A damaged survey stops a report, which names it. Old surveys are never deleted.

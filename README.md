@@ -23,8 +23,9 @@ the media folder. List a file everywhere that it's used, so that shared files ca
     Town map
       - map.png
 
-Take a survey each day, from cron or a timer. Just after midnight leaves the fewest days unknown.
-It has to see the disk as the kiosk does, and not through a sandbox that mounts it read-only.
+Take a survey each day, from cron or a timer. Just after midnight, with the kiosk idle for an hour,
+leaves the fewest days unknown. It has to see the disk as the kiosk does, and not through a sandbox
+that mounts it read-only.
 
     unopened survey --menu menu.txt --media media --surveys log
 
@@ -86,22 +87,52 @@ Two things can make a story wrongly seem neglected, and a survey can't see eithe
 shows it from a cache of its own, and `chattr +A` on just its files. Before you retire a story, open
 it yourself, and check that the next day's report shows that.
 
+Three things can make a story wrongly seem opened:
+- A backup that looks like visitors. Besides a partial one, that can be one whose traces are over an
+  hour apart, or one that had only just begun at the latest survey.
+- A file that's shared without a survey seeing it, because the menu leaves out a use, a link came
+  and went between two surveys, or the file's other name couldn't be examined. So mend whatever a
+  survey says that it can't examine.
+- Anyone else who reads the story's file, as when staff preview it.
+
 ## What's proved, and what's tested
 
-The compiler checks that the code which is given the media files' names only looks up their metadata
-and real paths. It does that with `O_PATH` handles, which can't read a file or move its access time.
+These are proved of the rows that both reports are made from, for any surveys and any time zone. The
+claims are on `rows` in src/report.stet, and src/evidence.stet defines their terms. A file is a
+story's *own* if the survey found nothing else in the menu with the same path, or the same device
+and inode.
+- **A shared file proves no visit.** A story is opened on a day only if a file that was its own at
+  two surveys in a row kept its inode and ctime, and its access time advanced to a moment on that
+  day, between those surveys. That the disk's times were the kind that show reads is only tested.
+- **No hidden visit is ruled out.** A story shows no sign of use only on a day after the first
+  survey's and before the last's. Wherever two surveys in a row span part of that day and either
+  lists the story, it had files of its own, the same ones at both, and their access times rule out
+  a read in that part. This assumes that strictatime records every read, and relatime any that's
+  over 24 hours after the last. That a day out of the menu is unknown is only tested.
+- **A swept day is unknown.** Each day that a detected sweep touches is unknown for every story, and
+  a sign in a run of reads makes a sweep of the whole run. Gathering the reads and recognizing the
+  signs are only tested.
+- **Unknown days never count.** A story seems neglected exactly when no day in the period shows it
+  opened, and enough show no sign of use. Each story in the latest menu has a row.
 
-These are proved:
-- Within a survey, a file speaks for a story only if nothing else in the menu was found to lead to
-  the same file. That only such files mark a story as opened is tested.
-- When two looks at a file are compared, a read is reported only if the access time advanced into
-  the time between them, and the file didn't change. No read is ruled out that strictatime or
-  relatime could have hidden. Reading the mount options, and turning times into days, are only tested.
-- A day that was found to be swept is unknown in every story's row. Finding sweeps is only tested.
-- A story seems neglected only if no day in the period shows it opened, and enough show no sign of
-  use. Unknown days never count.
+Calling every day unknown would satisfy those proofs. That days do get judged is only tested, and so
+are reading the menu and the mount options, taking and loading surveys, and printing the rows.
 
-The rest is tested, including the reports' wording. A simulated kiosk checks the verdicts against
-its true visits, and a simulated disk cuts the power during a survey. Scripts check on the real
-kernel that surveys raise no open or access event, and that real reads and a real `tar` are told
-apart. A report on three years of 5,000 files took 7 seconds and 480 MB, from 1.1 GB of surveys.
+These cover how it reaches files:
+- **Media files are only looked up.** The compiler checks that the code which learns their names
+  only lists folders, and looks up metadata and real paths. The lookups use `O_PATH` handles, which
+  can't read a file or move its access time.
+- **The menu isn't a media file.** That's checked on every run, and it's proved that the menu is
+  read only after the check has passed. The check itself is only tested. It follows symbolic links,
+  and searches the media folder if the menu has other hard links. It can't see through a bind mount,
+  and it believes `--media`. A report reads whatever in its folder is named like a survey, unchecked.
+- **Nothing is replaced or removed.** The compiler checks that the program only makes folders, locks
+  one and saves files under new names. Surviving a crash or a power cut is tested on a simulated disk.
+
+A simulated kiosk checks the verdicts against its true visits. It has changes to and from summer
+time, a decoy, a link that's pointed elsewhere, missing and replaced files, remounts, menu edits, and
+slow surveys and backups that overlap visits and each other. Its backups read every file, and take
+up to an hour. Scripts check on the real kernel that surveys raise no open or access event on a
+media file, even if it's given as the menu, that links are recognized, and that real reads and a
+real `tar` are told apart. A report on three years of 5,000 files took 8 seconds and 455 MB, from
+1.1 GB of surveys.
