@@ -57,3 +57,14 @@ for menu in [film, "hard", "soft", "soft-to-hard"]:
 has_events(watcher)  # This discards the listings.
 film.read_text()
 assert has_events(watcher) and has_events(film_watcher), "the watch doesn't work"
+
+# A film that's kept elsewhere is still a media file, if a link in the media folder leads to it.
+far_film = Path("disk/mill.mp4")
+far_film.parent.mkdir()
+far_film.write_text("film")
+os.symlink("../disk", "media/town")
+far_watcher = watch(far_film)
+for menu in ["media/town/mill.mp4", far_film]:
+    refusal = subprocess.run(command(menu), capture_output=True, text=True)
+    assert not has_events(far_watcher), f"--menu {menu} touched a media file"
+    assert refusal.returncode == 2 and "outside the media folder" in refusal.stderr, refusal
