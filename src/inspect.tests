@@ -62,3 +62,41 @@ test "a failing disk stops the survey" {
   FileInfo.stat.answer_next(:failed(:other))
   expect survey_of(["a.mp4"]) fails io.Error { .. }
 }
+
+table Folder | path: Str {
+  media      | "media"
+  below      | "media/below"
+  disk       | "disk"
+  home       | "home"
+}
+
+type LinkKind = to_folder | to_file | hard
+type Link { from: Folder, to: Folder, kind: LinkKind }
+
+fn path_to(name: Str) -> Path { system.any_path("/here/{name}") }
+
+test "a file is among the media just if some path from there leads to it" (links: List<Link>) {
+  for folder in Folder.all { Fs.files["{folder.path}/file"] = [1] }
+  for number, link in links {
+    at = path_to("{link.from.path}/{number}")
+    match link.kind {
+      :to_folder => file_details.make_symlink(path_to("{link.to.path}"), at)
+      :to_file => file_details.make_symlink(path_to("{link.to.path}/file"), at)
+      :hard => file_details.make_hard_link(path_to("{link.to.path}/file"), at)
+    }
+  }
+
+  var reached = Set.of([Folder.media, :below])
+  for _ in Folder.all {
+    for link in links {
+      if link.kind == :to_folder and reached.has(link.from) { reached.add(link.to) }
+    }
+  }
+
+  for folder in Folder.all {
+    is_linked = links.any(link => link.to == folder and reached.has(link.from))
+    expect is_among_media(path_to("{folder.path}/file"), "media")
+      == (reached.has(folder) or is_linked)
+    expect is_among_media(path_to("{folder.path}/new"), "media") == reached.has(folder)
+  }
+}
