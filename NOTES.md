@@ -36,7 +36,7 @@
   files with no decoy left alone. Files that couldn't have shown a read are left out of those shares.
 - Whether a run left a file alone is judged by the first survey that's over an hour after it, or by
   the latest until there's one. So the next survey can turn an opened day into a swept one.
-- A link that ends outside the media folder isn't followed, and is reported like a missing file.
+- Links in the media folder are followed wherever they lead, and what they reach counts as media.
 - A menu that has other hard links is refused if any part of the media folder can't be listed.
 - No survey is saved if no media file is found, the disk fails, or the clock is behind the latest one.
 - A damaged survey stops a report, which names it. Old surveys are never deleted.

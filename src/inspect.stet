@@ -2,38 +2,53 @@
 import file_details
 import io
 import system
+import unix
 import ./menu { Menu }
 import ./mounts { Mount }
 import ./survey { FileId, FileState, Sighting, Survey }
 
-// Whether reading `path` would read something in the media folder, under this name or another.
+// Whether `path` can be reached from the media folder, under this name or another. Nothing says
+// which links lead to a file, so the folder has to be searched.
 pub fn is_among_media(path: Path, media: Path) -> Bool {
-  claim never uses files except [io.is_within, file_details.metadata, io.walk]
+  claim never uses files except [io.is_within, file_details.metadata, io.list_names]
 
+  sought = file_details.metadata(path, follow: true)
+  has_hard_links = sought is some(file) and file.kind == :file and file.links > 1
   if io.is_within(path, media) { return true }
-  file = file_details.metadata(path, follow: true) else return false
-  if file.kind != :file or file.links <= 1 { return false }
 
-  // Nothing says where a file's other hard links are, so the folder has to be searched.
-  io
-    .walk(media, _ => true)
-    .any(entry => entry.stat.device == file.device and entry.stat.inode == file.inode)
+  var waiting: List<Path> = [media], listed = Set<FileId>()
+  while waiting.pop() is some(place) {
+    {
+      found = file_details.metadata(place, follow: true) else continue
+      if sought is some(file) and id_of(file) == id_of(found) { return true }
+      if found.kind != :folder or not listed.add(id_of(found)) { continue }
+      if io.is_within(path, place) { return true }
+      for name in io.list_names(place) { waiting.push(path_in(place, name)) }
+    } catch e {
+      // A part that's closed, like lost+found, matters only if the file is known to have other
+      // names. A loop of links is :invalid, and leads to no file.
+      if has_hard_links and e.reason is not :missing | :invalid { fail e }
+    }
+  }
+
+  false
 }
 
-// Links are followed, as the kiosk would follow them.
-fn examine(media: Path, name: Str, mounted: [Mount]) -> FileState {
-  listed =
-    media.inside(system.decode_file_name(name)) else panic("the menu allows only plain paths")
+fn id_of(file: unix.Metadata) -> FileId { FileId { device: file.device, inode: file.inode } }
 
-  // A link such as ../media/map.png leaves the folder and comes back. Unless it's followed, a
-  // shared file passes for one story's own. package.stet still denies a link that ends outside.
-  path = listed.any_links()
+// Links are followed wherever they lead, as the kiosk would follow them.
+fn path_in(folder: Path, name: Str) -> Path {
+  (folder.inside(name) else panic("menus and listings have only plain paths")).any_links()
+}
+
+fn examine(media: Path, name: Str, mounted: [Mount]) -> FileState {
+  path = path_in(media, system.decode_file_name(name))
   metadata = file_details.metadata(path, follow: true) else fail io.error(path, :missing)
   if metadata.kind == :folder { fail io.error(path, :is_folder) }
   if metadata.kind != :file { fail io.error(path, :not_file) }
 
   FileState {
-    id: FileId { device: metadata.device, inode: metadata.inode },
+    id: id_of(metadata),
     accessed: metadata.accessed.moment(),
     changed: metadata.changed.moment(),
     recording: mounts.recording_at(mounted, system.raw_name_bytes(io.real_path(path))),

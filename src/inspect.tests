@@ -100,3 +100,17 @@ test "a file is among the media just if some path from there leads to it" (links
     expect is_among_media(path_to("{folder.path}/new"), "media") == reached.has(folder)
   }
 }
+
+test "a closed part of the media folder stops only a menu that has other names" {
+  Fs.files["media/lost+found/a"] = [1]
+  Fs.files["menu.txt"] = [1]
+  file_details.make_symlink("loop", "media/loop")
+  Fs.denied = ["media/lost+found"]
+  expect not is_among_media("menu.txt", "media")
+
+  file_details.make_hard_link("menu.txt", "snapshot.txt")
+  expect is_among_media("menu.txt", "media") fails io.Error { reason: :denied, .. }
+
+  Fs.denied = []
+  expect not is_among_media("menu.txt", "media")
+}

@@ -83,7 +83,7 @@ fn run_survey(options: SurveyOptions) -> u8 {
   (outline, media, folder) = (options.menu.path(), options.media.path(), options.surveys.path())
   if inspect.is_among_media(outline, media) or inspect.is_among_media(folder, media) {
     fail error.other(
-      "keep the menu and the surveys outside the media folder, where nothing is opened"
+      "keep the menu and the surveys outside the media folder, and outside whatever it links to"
     )
   }
 

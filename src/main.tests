@@ -68,7 +68,7 @@ test "nothing is saved if the media folder isn't there" with scenarios {
 }
 
 const keep_outside =
-  "keep the menu and the surveys outside the media folder, where nothing is opened"
+  "keep the menu and the surveys outside the media folder, and outside whatever it links to"
 
 test "a slip on the command line can't open a media file" with scenarios {
   with_kiosk(() => {

@@ -1,5 +1,5 @@
 #!/usr/bin/env python3
-"""Surveys real links, since the program's limits decide which of them are followed."""
+"""Surveys real links, which have to be followed wherever the kiosk would follow them."""
 import json
 import os
 import subprocess
@@ -8,7 +8,7 @@ from pathlib import Path
 
 os.mkdir("media")
 Path("media/map").write_text("map")
-Path("elsewhere").write_text("film")
+os.link("media/map", "elsewhere")
 os.link("media/map", "media/hard")
 os.symlink("map", "media/relative")
 os.symlink(Path("media/map").resolve(), "media/absolute")
@@ -17,8 +17,8 @@ os.symlink("../elsewhere", "media/out")
 os.symlink("gone", "media/dangling")
 os.symlink("loop", "media/loop")
 
-names_of_map = ["map", "hard", "relative", "absolute", "out-and-back"]
-unexamined = ["out", "dangling", "loop"]
+names_of_map = ["map", "hard", "relative", "absolute", "out-and-back", "out"]
+unexamined = ["dangling", "loop"]
 Path("menu.txt").write_text("".join(f"{name}\n - {name}\n" for name in names_of_map + unexamined))
 
 command = [os.environ["PROGRAM"], *"survey --menu menu.txt --media media --surveys log".split()]

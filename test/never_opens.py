@@ -3,17 +3,27 @@
 import ctypes
 import json
 import os
+import struct
 import subprocess
 from pathlib import Path
 
-IN_ACCESS, IN_MODIFY, IN_ATTRIB, IN_OPEN = 0x1, 0x2, 0x4, 0x20
+IN_ACCESS, IN_MODIFY, IN_ATTRIB, IN_OPEN, IN_ISDIR = 0x1, 0x2, 0x4, 0x20, 0x40000000
+LISTING = {IN_ISDIR | IN_OPEN, IN_ISDIR | IN_ACCESS}
+EVENT = struct.Struct("iIII")
 
 
 def has_events(watcher):
+    """Says whether anything has happened since the last call, apart from listing a folder."""
     try:
-        return bool(os.read(watcher, 65536))
+        events = os.read(watcher, 65536)
     except BlockingIOError:
         return False
+    while events:
+        _, mask, _, name_size = EVENT.unpack_from(events)
+        if mask not in LISTING:
+            return True
+        events = events[EVENT.size + name_size :]
+    return False
 
 
 def watch(path):
@@ -46,7 +56,7 @@ assert len([json.loads(path.read_text()) for path in Path("log").iterdir()]) == 
 assert not has_events(watcher), "a survey touched a media file"
 assert film.stat().st_atime == 1000
 
-# The search for a hard link lists the folder, so here it's the film that's watched.
+# A folder's watch misses a read through a hard link elsewhere, so the film is watched too.
 film_watcher = watch(film)
 for menu in [film, "hard", "soft", "soft-to-hard"]:
     refusal = subprocess.run(command(menu), capture_output=True, text=True)
@@ -54,7 +64,7 @@ for menu in [film, "hard", "soft", "soft-to-hard"]:
     assert film.stat().st_atime == 1000
     assert refusal.returncode == 2 and "outside the media folder" in refusal.stderr, refusal
 
-has_events(watcher)  # This discards the listings.
+assert not has_events(watcher)
 film.read_text()
 assert has_events(watcher) and has_events(film_watcher), "the watch doesn't work"
 
@@ -68,3 +78,8 @@ for menu in ["media/town/mill.mp4", far_film]:
     refusal = subprocess.run(command(menu), capture_output=True, text=True)
     assert not has_events(far_watcher), f"--menu {menu} touched a media file"
     assert refusal.returncode == 2 and "outside the media folder" in refusal.stderr, refusal
+
+# Nor does a report follow a link that's named like a survey.
+os.symlink("../media/ferry.mp4", "log/survey-2000-01-01T000000.000000Z.json")
+refusal = subprocess.run([os.environ["PROGRAM"], "report", "--surveys", "log"], capture_output=True)
+assert refusal.returncode == 2 and not has_events(film_watcher), refusal
