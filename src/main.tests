@@ -7,6 +7,7 @@ import server/scenarios {
 }
 import ./kiosk { Kiosk, on }
 import ./mounts { Recording }
+import ./survey { Survey }
 
 const outline = """
   - home.jpg
@@ -56,6 +57,31 @@ test "a missing file is reported, and the survey is still saved" with scenarios 
     expect outcome.exit_code == 1
     expect outcome.stderr == "unopened: can't examine map.png: no such file or folder\n"
     expect saved_surveys() == 1
+  })
+}
+
+test "a visit through a link that the survey can't see opens no other story" with scenarios {
+  with_kiosk(() => {
+    write_file("menu.txt", "Ferry\n - ferry.mp4\nNets\n - nets.mp4\nMill\n - private/film.mp4")
+    write_file("media/private/notes.txt", "")
+    make_hard_link("media/ferry.mp4", "media/private/film.mp4")
+    main_host().edit_disk(disk => disk.denied = ["media/private/film.mp4"])
+    wait(48h)
+    expect run_command(survey_command).exit_code == 1
+
+    // The next survey is the same, except that a visitor to Mill has read the film.
+    saved = main_host().edit_disk(disk => {
+      disk.files.filter((name, _) => name.starts_with("log/survey-")).values()
+    })
+
+    var survey = json.decode_saved<Survey>(saved[0])
+    if edit survey.sightings[0].state is some(film) { film.accessed = survey.started + 12h }
+    (survey.started, survey.finished) = (survey.started + 24h, survey.finished + 24h)
+    write_file("log/survey-2999-01-01T000000.000000Z.json", json.encode(survey))
+
+    outcome = run_command("report --surveys log")
+    expect outcome.exit_code == 0
+    expect not outcome.stdout.contains("Opened")
   })
 }
 
