@@ -143,6 +143,7 @@ type Event =
   | replace_file(Media)
   | toggle_missing(Media)  // the file is moved away, or back
   | point_link(Media)      // the link that Nets shows is pointed at this file
+  | toggle_denied          // surveys lose or regain the right to follow that link
   | toggle_listed          // the story Mill leaves the menu, or comes back
   | remount(Recording)
   | toggle_loan  // the story Mill starts or stops showing Ferry's film as well
@@ -156,6 +157,7 @@ type World {
   now: Moment,
   is_film_lent: Bool = false,
   is_mill_listed: Bool = true,
+  is_link_denied: Bool = false,
   moved_away: Map<Text, FileState> = Map(),
   steps: List<(Moment, Step)> = [],  // what backups and surveys have yet to do
   underway: Survey? = none,
@@ -201,7 +203,10 @@ fn World.take_step(edit self, step: Step) {
     :back_up(media) => @read(media.name)
     :look(position) => {
       edit survey = @underway else panic("a survey is under way")
-      survey.sightings[position].state = @kiosk.look_at(survey.sightings[position].path)
+      path = survey.sightings[position].path
+      is_denied = @is_link_denied and path == "link"
+      survey.sightings[position].state = if is_denied { none } else { @kiosk.look_at(path) }
+      if is_denied { survey.unidentified.push(path) }
     }
     :save_survey => @surveys.push(@underway.take() else panic("a survey is under way"))
   }
@@ -270,6 +275,7 @@ fn World.play(edit self, event: Event) {
     }
     :toggle_missing(media) => @toggle_missing(media.name)
     :point_link(media) => @kiosk.links["link"] = media.name
+    :toggle_denied => @is_link_denied = not @is_link_denied
     :toggle_listed => @is_mill_listed = not @is_mill_listed
     :remount(recording) => {
       for _, edit file in @kiosk.files { file.recording = recording }

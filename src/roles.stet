@@ -12,9 +12,10 @@ spec fn is_same_file(a: Sighting, b: Sighting) -> Bool {
   a.path == b.path or (a.state is some(state) and b.state?.id == state.id)
 }
 
-// Whether the menu lists the file for this story and for nothing else, under any of its names.
+// Whether the menu is known to list the file for this story alone, under any of its names.
 pub spec fn is_own(survey: Survey, file: Sighting, story: Trail) -> Bool {
-  file.owner is :story(index)
+  survey.unidentified.is_empty()
+    and file.owner is :story(index)
     and survey.stories.get(index) == story
     and every other in survey.sightings {
       if is_same_file(file, other) { other.owner == file.owner }

@@ -19,6 +19,9 @@ pub data Survey {
   finished: Moment,
   stories: List<Trail>,
   sightings: List<Sighting>,
+
+  // Paths that couldn't be examined, but by which the kiosk may reach any of the other files.
+  unidentified: List<Text> = [],
 } where sightings.all(file => belongs_to_one_of(file, stories.size)), "a file's story isn't listed"
 
 Survey is Json { is_saved = true }
