@@ -7,10 +7,10 @@
   the period. That's a guess, so it's an option.
 - **What counts as a sweep?** No real kiosk's data was at hand. The signs lean toward calling a busy
   day unknown, rather than calling a backup a visit.
-- **Should one file that can't be examined cast doubt on every story?** It could be another name for
-  some other story's file, which then passes for unshared, against rule 2. Doubting them all would
-  let one bad link blank the whole report, so only its own story is doubted, and the survey exits
-  with 1.
+- **Should one denied path blank the whole report?** A path that a survey may not examine, or that's
+  a folder, could lead to any story's file. So to keep rule 2, no story is judged on either side of
+  that survey, which says so and exits with 1. The alternative is to doubt only the path's own story,
+  and risk a false visit. A path that's just missing casts no such doubt.
 
 ## Rules that must always hold
 1. Media files are never opened, and never changed.
@@ -40,3 +40,4 @@
 - A menu that has other hard links is refused if any part of the media folder can't be listed.
 - No survey is saved if no media file is found, the disk fails, or the clock is behind the latest one.
 - A damaged survey stops a report, which names it. Old surveys are never deleted.
+- A survey with no `unidentified` list, from an older build, has its denied paths taken for missing.

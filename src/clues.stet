@@ -145,7 +145,8 @@ pub fn between(earlier: Survey, later: Survey) -> List<Clue> {
     }
   }
 
-  fileless = doubt_each(stories_without_files(later.stories, new_files), span, :no_own_file)
+  why_fileless: Doubt = if later.unidentified.is_empty() { :no_own_file } else { :unidentified }
+  fileless = doubt_each(stories_without_files(later.stories, new_files), span, why_fileless)
   removed = doubt_each(stories_removed(earlier, later), span, :changed)
 
   // If none of a story's files is blind to a moment, they all rule out a read then. So a visit

@@ -10,6 +10,7 @@ pub fn Span.has(self, at: Moment) -> Bool { @from <= at <= @to }
 pub table Doubt | reason: Str {
   sweep         | "a backup or a scan seems to have read the files"
   not_surveyed  | "the surveys don't cover the whole day"
+  unidentified  | "a path that couldn't be examined may lead to any story's file"
   no_own_file   | "it has no file of its own"
   missing       | "one of its files couldn't be examined"
   unrecorded    | "the disk doesn't keep dependable access times"

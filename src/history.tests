@@ -419,3 +419,11 @@ test "a link that changes during a survey proves no visit" {
     :point_link(:photo),
   ])
 }
+
+test "a link that surveys may not follow proves no visit to its target's story" {
+  expect_true_verdicts(Setup { is_strict: false }, [
+    :toggle_denied,
+    :point_link(:wheel),
+    :visit(:nets),
+  ])
+}

@@ -66,16 +66,25 @@ pub fn take_survey(menu: Menu, media: Path, mounted: [Mount]) -> (Survey, List<T
   claim never uses files except [file_details.metadata, io.real_path]
 
   started = Clock.now()
-  var sightings = List<Sighting>(), problems = List<Text>()
+  var sightings = List<Sighting>(), problems = Set<Text>(), unidentified = Set<Text>()
   for entry in menu.entries {
     state: FileState? = examine(media, entry.path, mounted) catch e {
       if not is_about_one_file(e) { fail e }
-      problems.push_unique("{entry.path}: {e.reason}")
+      problems.add("{entry.path}: {e.reason}")
+      if e.reason is :denied | :is_folder { unidentified.add(entry.path) }
       none
     }
 
     sightings.push(Sighting { path: entry.path, owner: entry.owner, state })
   }
 
-  (Survey { started, finished: Clock.now(), stories: menu.stories, sightings }, problems)
+  survey = Survey {
+    started,
+    finished: Clock.now(),
+    stories: menu.stories,
+    sightings,
+    unidentified: unidentified.keys(),
+  }
+
+  (survey, problems.keys())
 }

@@ -43,6 +43,7 @@ test "a file that can't be examined doesn't stop the survey" {
   (found, problems) = survey_of(["gone.mp4", "folder", "folder/a.mp4"])
   expect found.sightings.map(file => file.state is none) == [true, true, false]
   expect problems == ["gone.mp4: no such file or folder", "folder: {system.FsError.is_folder}"]
+  expect found.unidentified == ["folder"]
 }
 
 test "a survey notes the ctime, which moves when a backup puts the other times back" {

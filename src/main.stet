@@ -101,6 +101,10 @@ fn run_survey(options: SurveyOptions) -> u8 {
   }
 
   archive.add(folder, survey)
+  if survey.unidentified.first() is some(path) {
+    Log.line("unopened: no story can be judged until {path} is mended or taken out of the menu")
+  }
+
   Console.print("Saved a survey of {survey.stories.size.with_noun("story", "stories")}.")
   for recording in survey.recordings() {
     Console.print("Access times are {mounts.describe(recording)}.")

@@ -67,7 +67,8 @@ test "a visit through a link that the survey can't see opens no other story" wit
     make_hard_link("media/ferry.mp4", "media/private/film.mp4")
     main_host().edit_disk(disk => disk.denied = ["media/private/film.mp4"])
     wait(48h)
-    expect run_command(survey_command).exit_code == 1
+    taken = run_command(survey_command)
+    expect taken.exit_code == 1 and taken.stderr.contains("no story can be judged until")
 
     // The next survey is the same, except that a visitor to Mill has read the film.
     saved = main_host().edit_disk(disk => {
@@ -76,12 +77,13 @@ test "a visit through a link that the survey can't see opens no other story" wit
 
     var survey = json.decode_saved<Survey>(saved[0])
     if edit survey.sightings[0].state is some(film) { film.accessed = survey.started + 12h }
-    (survey.started, survey.finished) = (survey.started + 24h, survey.finished + 24h)
+    (survey.started, survey.finished) = (survey.started + 48h, survey.finished + 48h)
     write_file("log/survey-2999-01-01T000000.000000Z.json", json.encode(survey))
 
     outcome = run_command("report --surveys log")
     expect outcome.exit_code == 0
     expect not outcome.stdout.contains("Opened")
+    expect outcome.stdout.contains("Ferry: a path that couldn't be examined may lead to any")
   })
 }
 

@@ -3,7 +3,7 @@ import ./menu { Owner, Trail }
 import ./survey { FileId, FileState, Sighting, Survey }
 
 // A file speaks for a story only if nothing else uses it. A common file belongs to a menu screen
-// or has several owners.
+// or may have several owners.
 pub type Role = story(Trail) | decoy | common
 
 pub data File { path: Text, role: Role, state: FileState? }
@@ -51,11 +51,11 @@ fn find_shared<K: Key + Copy>(sightings: [Sighting], key_of: fn(Sighting) -> K) 
   shared
 }
 
-fn role_of(owner: Owner, stories: [Trail]) -> Role {
+fn role_of(owner: Owner, survey: Survey) -> Role {
   match owner {
-    :story(index) => :story(stories[index])
+    :story(index) if survey.unidentified.is_empty() => :story(survey.stories[index])
     :decoy => :decoy
-    :menu => :common
+    :story(_) | :menu => :common
   }
 }
 
@@ -83,7 +83,7 @@ pub fn assign(survey: Survey) -> List<File> {
   survey.sightings.map(file => {
     is_shared =
       shared_paths.has(file.path) or (file.state is some(state) and shared_ids.has(state.id))
-    role = if is_shared { Role.common } else { role_of(file.owner, survey.stories) }
+    role = if is_shared { Role.common } else { role_of(file.owner, survey) }
     File { path: file.path, role, state: file.state }
   })
 }
