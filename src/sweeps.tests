@@ -120,3 +120,13 @@ test "a backup is caught when a frozen disk hid most of it" {
   log.add(kiosk.survey(on(4)))
   expect log.find_sweeps().map(sweep => sweep.span.from) == [on(3, 1m)]
 }
+
+test "a read of a decoy is a sweep, even if a chmod follows it" {
+  sweeps = sweeps_in("! decoy\n" + numbered_outline(10), (kiosk, day) => if day == 1 {
+    kiosk.read("decoy", on(1, 2h))
+    kiosk.read("0", on(1, 2h))
+    kiosk.file("decoy").changed = on(1, 12h)
+  })
+
+  expect sweeps.map(sweep => sweep.sign) == [:decoy]
+}
