@@ -130,3 +130,39 @@ test "a read of a decoy is a sweep, even if a chmod follows it" {
 
   expect sweeps.map(sweep => sweep.sign) == [:decoy]
 }
+
+// A kiosk with six stories, whose file 6 is a decoy.
+fn six_stories() -> Text { numbered_outline(6) + "! 6" }
+
+type FileNumber = Int where 0 <= it <= 6
+
+table Pause | length: Duration {
+  instant   | 1s
+  short     | 4m
+  medium    | 30m
+  long      | 61m
+}
+
+// Plays as many of the reads as fit before 22:00 on day 1.
+fn play(edit kiosk: Kiosk, reads: [(Pause, FileNumber)]) {
+  var at = on(1)
+  for (pause, number) in reads {
+    at += pause.length
+    if at < on(1, 22h) { kiosk.read("{number}", at) }
+  }
+}
+
+test "moving ctimes afterward hides no sweep" (
+  reads: List<(Pause, FileNumber)>,
+  moved: List<FileNumber>,
+) {
+  recording = each(Recording.daily, Recording.every_read)
+  plain =
+    sweeps_in(six_stories(), recording, (kiosk, day) => if day == 1 { play(edit kiosk, reads) })
+  found = sweeps_in(six_stories(), recording, (kiosk, day) => if day == 1 {
+    play(edit kiosk, reads)
+    for number in moved { kiosk.file("{number}").changed = on(1, 23h) }
+  })
+
+  for sweep in plain { expect found.any(other => other.span == sweep.span) }
+}
