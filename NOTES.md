@@ -34,6 +34,8 @@
 - Reads with no pause of over an hour form a run. A run is a sweep if it has a decoy, 3 stories in
   2 seconds, half the stories in 10 minutes (at least 3, and 20 are always enough), or 90% of the
   files with no decoy left alone. Files that couldn't have shown a read are left out of those shares.
+- A read counts toward a sweep even if the file's ctime moved afterward. So copying many files in
+  again can look like one, if they get their old inodes back.
 - Whether a run left a file alone is judged by the first survey that's over an hour after it, or by
   the latest until there's one. So the next survey can turn an opened day into a swept one.
 - Links in the media folder are followed wherever they lead, and what they reach counts as media.

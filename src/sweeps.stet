@@ -73,6 +73,14 @@ fn Look.new(survey: Survey, file: FileState, before: Look?, previous_start: Mome
   }
 }
 
+// A new file's access time is when it was made, which isn't a read, and isn't after its ctime. But
+// a file that was there before may have been read and then changed, as by a scanner that tags it.
+fn shows_new_read(file: FileState, before: Look?) -> Bool {
+  if before?.accessed == file.accessed { return false }
+  if file.changed < file.accessed { return true }
+  before is some(look) and look.inode == file.id.inode and look.at <= file.accessed < file.changed
+}
+
 pub type ReadLog {
   sources: List<Source> = [],
   positions: Map<Source, Size> = Map(),
@@ -106,9 +114,8 @@ pub fn ReadLog.add(edit self, survey: Survey) {
     look = Look(survey, state, last_look, previous_start)
     unread.push(Unread { source, since: look.unread_since })
 
-    // A new file's access time is when it was made, which isn't a read.
     at = state.accessed
-    if last_look?.accessed != at and state.changed < at <= survey.finished {
+    if at <= survey.finished and shows_new_read(state, last_look) {
       @reads.push(Read { at, source })
 
       // relatime records one read in a day, so one this soon can't have overwritten another.
