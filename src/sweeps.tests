@@ -166,3 +166,19 @@ test "moving ctimes afterward hides no sweep" (
 
   for sweep in plain { expect found.any(other => other.span == sweep.span) }
 }
+
+// Moves the stories below a new title, and renames the folder that the files are in, which doesn't
+// move their ctimes.
+fn reorganize(edit kiosk: Kiosk) {
+  kiosk.outline =
+    "Old\n " + kiosk.outline.replace("\n", "\n ").replace("- ", "- old/").replace("! ", "! old/")
+  kiosk.files = Map.of(kiosk.files.entry_list(), file => ("old/{file.key}", file.value))
+}
+
+test "renaming a folder doesn't turn yesterday's visits into a sweep" {
+  sweeps = sweeps_in(six_stories(), (kiosk, day) => {
+    if day == 1 { kiosk.read_first(2, on(1, 10h), 5m) } else { reorganize(edit kiosk) }
+  })
+
+  expect sweeps.is_empty()
+}
