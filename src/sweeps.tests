@@ -182,3 +182,21 @@ test "renaming a folder doesn't turn yesterday's visits into a sweep" {
 
   expect sweeps.is_empty()
 }
+
+test "new names for the files change no earlier sweep" (reads: List<(Pause, FileNumber)>) {
+  recording = each(Recording.daily, Recording.every_read)
+  is_link = each(false, true)
+  plain =
+    sweeps_in(six_stories(), recording, (kiosk, day) => if day == 1 { play(edit kiosk, reads) })
+  found = sweeps_in(six_stories(), recording, (kiosk, day) => {
+    if day == 1 {
+      play(edit kiosk, reads)
+    } else if is_link {
+      for number in 0..=6 { kiosk.links["{number}"] = "{6 - number}" }
+    } else {
+      reorganize(edit kiosk)
+    }
+  })
+
+  expect found == plain
+}
