@@ -5,7 +5,7 @@
 import ./findings { Span }
 import ./mounts { Recording }
 import ./roles { Role }
-import ./survey { FileState, Survey }
+import ./survey { FileId, FileState, Survey }
 
 const longest_pause = 1h
 const blanket_percent = 90
@@ -85,6 +85,7 @@ pub type ReadLog {
   sources: List<Source> = [],
   positions: Map<Source, Size> = Map(),
   last_looks: Map<Text, Look> = Map(),
+  last_reads: Map<FileId, Moment> = Map(),
   unread: List<List<Unread>> = [],  // by survey
   starts: List<Moment> = [],        // by survey
   reads: List<Read> = [],
@@ -114,9 +115,12 @@ pub fn ReadLog.add(edit self, survey: Survey) {
     look = Look(survey, state, last_look, previous_start)
     unread.push(Unread { source, since: look.unread_since })
 
+    // A file that gets a new name brings its last read with it, which mustn't count again.
     at = state.accessed
-    if at <= survey.finished and shows_new_read(state, last_look) {
+    is_repeat = last_look?.inode != state.id.inode and @last_reads.get(state.id) == at
+    if at <= survey.finished and shows_new_read(state, last_look) and not is_repeat {
       @reads.push(Read { at, source })
+      @last_reads[state.id] = at
 
       // relatime records one read in a day, so one this soon can't have overwritten another.
       if last_look is some(before) and at < before.at + min(before.lag, look.lag) {
