@@ -200,3 +200,12 @@ test "new names for the files change no earlier sweep" (reads: List<(Pause, File
 
   expect found == plain
 }
+
+test "a backup is caught when a network disk kept no trace of half of it" {
+  var kiosk = Kiosk(numbered_outline(20)), log = ReadLog()
+  for number in 10..20 { kiosk.file("{number}").recording = :lossy }
+  log.add(kiosk.survey(on(1)))
+  kiosk.read_first(10, on(1, 2h), 5m)
+  log.add(kiosk.survey(on(2)))
+  expect log.find_sweeps().map(sweep => sweep.span.from) == [on(1, 2h)]
+}
