@@ -209,3 +209,34 @@ test "a backup is caught when a network disk kept no trace of half of it" {
   log.add(kiosk.survey(on(2)))
   expect log.find_sweeps().map(sweep => sweep.span.from) == [on(1, 2h)]
 }
+
+table Fate | recording: Recording | is_kept: Bool {
+  strict   | :every_read          | true
+  daily    | :daily               | true
+  kept     | :lossy               | true
+  lost     | :lossy               | false
+  frozen   | :frozen              | false
+}
+
+test "a backup of a story on a good disk is caught, whatever the others lose" (fates: [Fate; 6]) {
+  all_fates: List<Fate> = [each(Fate.strict, Fate.daily)] + fates.map(fate => fate)
+  var kiosk = Kiosk(six_stories()), log = ReadLog()
+  for number, fate in all_fates { kiosk.file("{number}").recording = fate.recording }
+  log.add(kiosk.survey(on(1)))
+  for number, fate in all_fates {
+    if fate.is_kept { kiosk.read("{number}", on(1, 2h + 9m * number)) }
+  }
+
+  log.add(kiosk.survey(on(2)))
+  expect log.find_sweeps().map(sweep => sweep.span.from) == [on(1, 2h)]
+}
+
+test "a visit to a story on a disk that may lose times isn't a sweep" {
+  home = each(Recording.lossy, Recording.daily)
+  sweeps = sweeps_in("- home\n" + numbered_outline(6), :lossy, (kiosk, day) => {
+    kiosk.file("home").recording = home
+    for path in ["home", "0"] { kiosk.read(path, on(day, 10h)) }
+  })
+
+  expect sweeps.is_empty()
+}
