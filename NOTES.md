@@ -36,6 +36,8 @@
   files with no decoy left alone. Files that couldn't have shown a read are left out of those shares.
 - A read counts toward a sweep even if the file's ctime moved afterward. So copying many files in
   again can look like one, if they get their old inodes back.
+- Files on a disk that may lose access times don't count as left alone by a run that read a story on
+  a dependable disk.
 - Whether a run left a file alone is judged by the first survey that's over an hour after it, or by
   the latest until there's one. So the next survey can turn an opened day into a swept one.
 - Links in the media folder are followed wherever they lead, and what they reach counts as media.

@@ -20,7 +20,7 @@ pub table Sign | description: Str {
 pub data Sweep { span: Span, sign: Sign }
 
 // A file in one role. Reads refer to it by its position, since there can be millions of them.
-type Source { path: Text, role: Role }
+type Source { path: Text, role: Role, is_dependable: Bool }
 type Read { at: Moment, source: Size }
 
 // A time in which nothing read the source. If it has no end, it lasted until the survey.
@@ -111,7 +111,8 @@ pub fn ReadLog.add(edit self, survey: Survey) {
     last_look = @last_looks.get(file.path)
     if last_look?.at == survey.started { continue }  // The menu lists it more than once.
 
-    source = @position_of(Source { path: file.path, role: file.role })
+    is_dependable = state.recording.shows_absence
+    source = @position_of(Source { path: file.path, role: file.role, is_dependable })
     look = Look(survey, state, last_look, previous_start)
     unread.push(Unread { source, since: look.unread_since })
 
@@ -139,6 +140,7 @@ pub fn ReadLog.add(edit self, survey: Survey) {
 
 fn ReadLog.is_story(self, source: Size) -> Bool { @sources[source].role is :story(_) }
 fn ReadLog.is_decoy(self, source: Size) -> Bool { @sources[source].role == :decoy }
+fn ReadLog.is_dependable(self, source: Size) -> Bool { @sources[source].is_dependable }
 
 fn ReadLog.count_stories(self, sources: [Size]) -> Int {
   Set.of(sources.filter(source => @is_story(source)).map(source => @sources[source].role)).size
@@ -171,7 +173,15 @@ fn ReadLog.untouched_by(self, run: [Read]) -> List<Size> {
   (start, end) = (run[0].at - longest_pause, run[run.size - 1].at + longest_pause)
   survey = @starts.find_where(started => started > end) else (@starts.size - 1)
   gaps = @unread[survey].filter(gap => gap.covers(start, end))
-  Set.of(gaps.map(gap => gap.source)).keys()
+  untouched = Set.of(gaps.map(gap => gap.source)).keys()
+
+  // A disk that may lose access times is believed only about a run that read no story on a better
+  // one. Without that much, every visit to its stories would be a sweep.
+  if not run.any(read => @is_story(read.source) and @is_dependable(read.source)) {
+    return untouched
+  }
+
+  untouched.filter(source => @is_dependable(source))
 }
 
 // Nobody opens three stories in two seconds, or twenty in ten minutes. Half of those that could
