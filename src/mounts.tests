@@ -35,3 +35,14 @@ test "a damaged table is refused" {
     each("1 0 8:1 / / rw", "1 0 - ext4 a rw", "1 0 8:1 / / rw - ext4")
   ) fails BadMountTable {}
 }
+
+test "a mount that's hidden by one above it judges nothing" {
+  mounts = parse(
+    [
+      "1 0 8:1 / / rw,relatime - ext4 /dev/sda1 rw",
+      "2 1 8:2 / /srv/media rw - ext4 /dev/sda2 rw",
+      "3 1 8:3 / /srv rw,noatime - ext4 /dev/sda3 rw",
+    ].join("\n")
+  )
+  expect recording_at(mounts, "/srv/media/a.mp4") == :frozen
+}
