@@ -46,3 +46,35 @@ test "a mount that's hidden by one above it judges nothing" {
   )
   expect recording_at(mounts, "/srv/media/a.mp4") == :frozen
 }
+
+table Point | path: Str         | holds_film: Bool {
+  srv       | "/srv"            | true
+  media     | "/srv/media"      | true
+  film      | "/srv/media/film" | true
+  similar   | "/srv/med"        | false
+}
+
+table Options | text: Str     | recording: Recording {
+  strict      | "rw"          | :every_read
+  relative    | "rw,relatime" | :daily
+  off         | "rw,noatime"  | :frozen
+}
+
+// `rank` orders the table's lines, since a mount that has been moved keeps its old place there.
+type Mounting { point: Point, options: Options, rank: u8 }
+
+test "a file is judged by the last disk that was mounted over it" (steps: List<Mounting>) {
+  var lines: List<(u8, Text)> = [(100, "1 {each(0, 1)} 8:1 / / rw - nfs4 server rw")]
+  var expected = Recording.lossy
+  for at, step in steps {
+    below =
+      steps[..at].find_last_where(other => "{step.point.path}/".starts_with("{other.point.path}/"))
+    parent = below.map(position => position + 2) else 1
+    line = "{at + 2} {parent} 8:2 / {step.point.path} {step.options.text} - ext4 /dev/sda rw"
+    lines.push((step.rank, line))
+    if step.point.holds_film { expected = step.options.recording }
+  }
+
+  mounts = parse(lines.sorted_by(line => line.0).map(line => line.1).join("\n"))
+  expect recording_at(mounts, "/srv/media/film") == expected
+}
