@@ -5,8 +5,8 @@ with Fs, Disk, FileInfo, FileControl = FakeDisk.new()
 
 fn survey_of(names: [Str]) -> (Survey, List<Text>) {
   mounted = [
-    Mount { point: "/".bytes, recording: :daily },
-    Mount { point: "/here/media/card".bytes, recording: :frozen },
+    Mount { id: 1, parent: 0, point: "/".bytes, recording: :daily },
+    Mount { id: 2, parent: 1, point: "/here/media/card".bytes, recording: :frozen },
   ]
   take_survey(menu.parse("Ferry\n" + names.map(name => "  - {name}\n").join("")), "media", mounted)
 }

@@ -21,7 +21,7 @@ pub table describe(recording: Recording) -> Str {
   :frozen     => "frozen (noatime, or a read-only mount)"
 }
 
-pub data Mount { point: List<u8>, recording: Recording }
+pub data Mount { id: Int, parent: Int, point: List<u8>, recording: Recording }
 pub data BadMountTable {}
 
 BadMountTable is Shown {
@@ -47,10 +47,15 @@ fn unescape(field: [u8]) -> List<u8> {
 
 fn parse_line(line: [u8]) -> Mount? {
   (mount, some(superblock)) = line.cut_bytes(" - ") else return none
-  [_, _, _, _, point, mount_options, ..] = mount.split(' ').list() else return none
+  [id, parent, _, _, point, mount_options, ..] = mount.split(' ').list() else return none
   [file_system, _, disk_options, ..] = superblock.split(' ').list() else return none
   options = concat([mount_options, ",", disk_options]).split(',').map(name => name.utf8_lossy())
-  Mount { point: unescape(point), recording: recording_of(file_system.utf8_lossy(), options) }
+  Mount {
+    id: try id.to_int(),
+    parent: try parent.to_int(),
+    point: unescape(point),
+    recording: recording_of(file_system.utf8_lossy(), options),
+  }
 }
 
 pub fn parse(mountinfo: [u8]) -> List<Mount> {
@@ -62,14 +67,18 @@ fn Mount.holds(self, path: [u8]) -> Bool {
   rest.is_empty() or rest.starts_with("/") or @point.ends_with("/")
 }
 
-// `path` is absolute and has no links in it. The deepest mount wins, and of two at the same point,
-// the later one. In a chroot there may be none, and then nothing vouches for the access times.
+// `path` is absolute and has no links in it. In a chroot no mount may hold it, and then nothing
+// vouches for the access times.
 pub fn recording_at(mounts: [Mount], path: [u8]) -> Recording {
-  var recording = Recording.lossy, depth = 0
-  for mount in mounts {
-    if mount.holds(path) and mount.point.size >= depth {
-      (recording, depth) = (mount.recording, mount.point.size)
-    }
+  // A lookup enters the first mount on its way, which hides any deeper ones on the same parent.
+  var waiting = mounts.filter(mount => mount.holds(path)).sorted_by(mount => mount.point.size)
+  ids = waiting.map(mount => mount.id)
+  var next = waiting.find_where(mount => mount.parent == mount.id or not ids.has(mount.parent))
+  var recording = Recording.lossy
+  while next is some(position) {
+    entered = waiting.remove(position)
+    recording = entered.recording
+    next = waiting.find_where(mount => mount.parent == entered.id)
   }
 
   recording
