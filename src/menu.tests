@@ -71,3 +71,11 @@ test "an outline that's accepted loses no file" (lines: List<(Indent, Content)>)
     if entry.owner is :story(index) { expect index < menu.stories.size }
   }
 }
+
+test "a title that starts with # doesn't give its files to the story above it" {
+  expect parse("Ferry\n  - ferry.mp4\n#1 Dock\n  - dock.mp4") fails MenuError.at_line(3, _)
+}
+
+test "a file that's indented with no-break spaces isn't taken for a story" {
+  expect parse("Ferry\n  - map.png\nMill\n\u{a0} - map.png") fails MenuError.at_line(4, _)
+}
