@@ -79,3 +79,28 @@ test "a title that starts with # doesn't give its files to the story above it" {
 test "a file that's indented with no-break spaces isn't taken for a story" {
   expect parse("Ferry\n  - map.png\nMill\n\u{a0} - map.png") fails MenuError.at_line(4, _)
 }
+
+test "no title gives its file to the story above it" (start: Char, rest: Text) {
+  title = (each("{start}", "#", "-", "!") + "1" + rest).replace("\n", "")
+  menu = parse("Ferry\n  - ferry.mp4\n{title}\n\n# Its film\n  - dock.mp4") catch e {
+    expect e is :at_line(3 | 6, _)
+    return
+  }
+
+  expect menu.entries.map(entry => entry.owner) == [:story(0), :story(1)]
+}
+
+test "an indent is refused unless it's all plain spaces" (before: Indent, after: Indent) {
+  for code in 0..=0x3000 {
+    space = Char.of(u32(code)) else panic("it's below the surrogates")
+    if not space.is_space() or space is ' ' | '\n' { continue }
+
+    indent = "{" ".repeat(before)}{space}{" ".repeat(after)}"
+    expect parse("Mill\n{indent}- map.png") fails MenuError.at_line(2, _)
+  }
+}
+
+test "a comment that can't be a title may stand anywhere" {
+  comment = each("#", "# Dock", "## Dock", "#- dock.mp4", "#  - dock.mp4", "#! decoy", "  #Dock")
+  expect parse("Ferry\n{comment}\n  - a.mp4\n#Dock") == parse("Ferry\n  - a.mp4")
+}
