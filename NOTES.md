@@ -41,6 +41,8 @@
 - Whether a run left a file alone is judged by the first survey that's over an hour after it, or by
   the latest until there's one. So the next survey can turn an opened day into a swept one.
 - Links in the media folder are followed wherever they lead, and what they reach counts as media.
+- A menu is refused if a line like `#1 Dock`, with no space after the `#`, has lines indented below
+  it, since it could be a comment or a title. Indents have to be plain spaces.
 - A menu that has other hard links is refused if any part of the media folder can't be listed.
 - No survey is saved if no media file is found, the disk fails, or the clock is behind the latest one.
 - A damaged survey stops a report, which names it. Old surveys are never deleted.

@@ -20,6 +20,8 @@ pub data Menu { stories: List<Trail> = [], entries: List<Entry> = [] }
 
 pub table Mistake   | message: LogLine {
   control_character | "has a tab or another control character. Indent with spaces"
+  special_space     | "is indented with a special space, such as a no-break one. Use plain spaces"
+  unclear_comment   | "could be a comment or a title. Put a space after its #, or reword the title"
   uneven_indent     | "isn't lined up with the others at its level"
   below_file        | "is indented below a file, and not below a title"
   bad_path          | "needs a path inside the media folder, such as harbor/ferry.mp4"
@@ -37,22 +39,29 @@ MenuError is Shown {
   }
 }
 
-type LineKind = title | file | decoy
+type LineKind = title | file | decoy | comment
 type Line { number: Int, indent: Int, kind: LineKind, text: Text }
 
 fn is_plain_path(path: Str) -> Bool {
   path.split('/').all(name => name != "" and name != "." and name != "..")
 }
 
-// Returns none for a blank line or a comment.
+// Returns none for a blank line, or a comment that can't be meant as a title like "#1 Dock".
 fn parse_line(number: Int, source: Str) -> Line? {
   content = source.trim()
-  if content.is_empty() or content.starts_with("#") { return none }
+  first = try content.char_list().first()
+  indent = source.size - source.trim_start().size
+  if first == '#' {
+    if (try content.get(1)) is ' ' | '\t' | '#' | '-' | '!' { return none }
+    return Line { number, indent, kind: :comment, text: content }
+  }
+
   if source.trim_end().char_list().any(c => Int(c) < 0x20 or 0x7f <= Int(c) <= 0x9f) {
     fail MenuError.at_line(number, :control_character)
   }
 
-  indent = source.size - source.trim_start().size
+  if first.is_space() { fail MenuError.at_line(number, :special_space) }
+
   (kind, text) = if content.strip_prefix("-") is some(path) {
     (LineKind.file, path.trim())
   } else if content.strip_prefix("!") is some(path) {
@@ -81,9 +90,18 @@ fn climb_to_parent(edit above: List<Line>, line: Line) {
 
 // Returns each line with the titles that it's below.
 fn nest_lines(outline: Str) -> List<(List<Text>, Line)> {
-  var nested = List<(List<Text>, Line)>(), above = List<Line>()
+  var nested = List<(List<Text>, Line)>(), above = List<Line>(), comment: Line? = none
   for index, source in outline.trim_prefix("\u{feff}").lines() {
     line = parse_line(index + 1, source) else continue
+    if comment.take() is some(previous) and previous.indent < line.indent {
+      fail MenuError.at_line(previous.number, :unclear_comment)
+    }
+
+    if line.kind == :comment {
+      comment = line
+      continue
+    }
+
     climb_to_parent(edit above, line)
     nested.push((above.map(title => title.text), line))
     above.push(line)
@@ -112,6 +130,7 @@ pub fn parse(outline: Str) -> Menu {
       // A file that's below no title belongs to the home screen.
       :file => menu.entries.push(Entry { path: line.text, owner: owners.get(titles) else :menu })
       :decoy => menu.entries.push(Entry { path: line.text, owner: :decoy })
+      :comment => panic("comments aren't nested")
     }
   }
 
