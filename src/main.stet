@@ -105,9 +105,9 @@ fn run_survey(options: SurveyOptions) -> u8 {
     Log.line("unopened: no story can be judged until {path} is mended or taken out of the menu")
   }
 
-  Console.print("Saved a survey of {survey.stories.size.with_noun("story", "stories")}.")
+  io.write_stdout("Saved a survey of {survey.stories.size.with_noun("story", "stories")}.\n")
   for recording in survey.recordings() {
-    Console.print("Access times are {mounts.describe(recording)}.")
+    io.write_stdout("Access times are {mounts.describe(recording)}.\n")
   }
 
   if problems.is_empty() { 0 } else { 1 }
