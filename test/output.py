@@ -15,3 +15,7 @@ with open("/dev/full", "w") as full:
     for command in [survey, survey, report, [*report, "--csv"]]:
         outcome = subprocess.run(command, stdout=full, stderr=subprocess.PIPE, text=True)
         assert outcome.returncode == 2 and "the disk is full" in outcome.stderr, outcome
+
+# Without a byte-order mark, Excel shows Café as CafÃ©.
+sheet = subprocess.check_output([*report, "--csv"]).decode()
+assert sheet.startswith("\ufeffstory,") and "Café" in sheet, sheet
