@@ -47,3 +47,4 @@
 - No survey is saved if no media file is found, the disk fails, or the clock is behind the latest one.
 - A damaged survey stops a report, which names it. Old surveys are never deleted.
 - A survey with no `unidentified` list, from an older build, has its denied paths taken for missing.
+- The spreadsheet is UTF-8, and starts with a byte-order mark for Excel.

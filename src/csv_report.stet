@@ -21,5 +21,5 @@ pub fn render(rows: [Row], days: [Date]) -> Text {
     }
   }
 
-  writer.take_text()
+  "\u{feff}" + writer.take_text()  // Excel needs this mark to read the titles as UTF-8.
 }
