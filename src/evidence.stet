@@ -20,6 +20,8 @@ spec fn is_unchanged(before: Sighting, after: Sighting) -> Bool {
 spec fn has_advanced_to(before: Sighting, after: Sighting, at: Moment) -> Bool {
   before.state is some(was)
     and after.state is some(now)
+    and was.recording is :every_read | :daily | :lossy
+    and now.recording is :every_read | :daily | :lossy
     and was.accessed < at
     and now.accessed == at
 }

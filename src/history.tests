@@ -141,6 +141,7 @@ type Event =
   | backup
   | slow_backup(first: Media, Pause)  // and so does this
   | replace_file(Media)
+  | chmod(Media)
   | toggle_missing(Media)  // the file is moved away, or back
   | point_link(Media)      // the link that Nets shows is pointed at this file
   | toggle_denied          // surveys lose or regain the right to follow that link
@@ -273,6 +274,7 @@ fn World.play(edit self, event: Event) {
     :replace_file(media) => if edit @kiosk.files.get(media.name) is some(file) {
       (file.accessed, file.changed) = (@now, @now)
     }
+    :chmod(media) => if edit @kiosk.files.get(media.name) is some(file) { file.changed = @now }
     :toggle_missing(media) => @toggle_missing(media.name)
     :point_link(media) => @kiosk.links["link"] = media.name
     :toggle_denied => @is_link_denied = not @is_link_denied

@@ -26,6 +26,9 @@ claim never uses files except [
   system.time_zone,
 ]
 
+// No command reads a menu that hasn't been checked.
+claim before read_menu(path) { inspect.is_among_media(path, _) returned false }
+
 // Nothing is ever replaced or removed, whether it's a survey or a media file. The one write takes
 // only a name that's free.
 claim never uses files except [files.read, io.make_folders, io.lock, io.save_new]

@@ -61,6 +61,9 @@ pub fn rows(history: History, days: [Date], quiet_days: QuietDays) -> List<Row> 
     }
   }
 
+  // A story is listed as opened just if some day shows it opened.
+  claim every row in result { (row.standing == :opened) == row.verdicts.has(:opened) }
+
   // A story seems neglected just if no day shows it opened, and enough show no sign of use.
   claim every row in result {
     (row.standing == :neglected)
