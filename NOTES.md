@@ -6,11 +6,20 @@
 - **How long until a story seems neglected?** Seven days that could be judged, with no opening in
   the period. That's a guess, so it's an option.
 - **What counts as a sweep?** No real kiosk's data was at hand. The signs lean toward calling a busy
-  day unknown, rather than calling a backup a visit.
+  day unknown, rather than calling a backup a visit. Under strictatime with no decoy, that cost a
+  busy simulated kiosk 24 days in 60. Yet these backups still pass for visits:
+  - An incremental one that reads just a new file. Distrusting each file's first read after a change
+    would stop that, and lose real visits.
+  - A nightly one that takes hours, when relatime hides its start, even if there's a decoy. Calling
+    the day after each sweep unknown would stop that.
+  - One on a disk that lost most of its traces. The alternative is to judge nothing on such a disk.
+  - A slow one that skips an empty decoy, as tar does. The alternative is to refuse an empty decoy.
+- **Should a story seem neglected if its files have never been seen to record a read?** It does,
+  since that's the story nobody opens. But `chattr +A` or the kiosk's own cache looks just the same.
 - **Should one denied path blank the whole report?** A path that a survey may not examine, or that's
   a folder, could lead to any story's file. So to keep rule 2, no story is judged on either side of
-  that survey, which says so and exits with 1. The alternative is to doubt only the path's own story,
-  and risk a false visit. A path that's just missing casts no such doubt.
+  that survey, which says so and exits with 1. The alternative is to doubt only the path's own
+  story, and risk a false visit. A path that's just missing casts no such doubt.
 
 ## Rules that must always hold
 1. Media files are never opened, and never changed.
@@ -27,13 +36,17 @@
 - A file is also shared if a menu screen uses it, or if two stories reach it by different links.
 - A story is known by its titles from the home screen down, so renaming or moving it starts a new
   history. One that has left the menu is still listed for a period in which it was there.
-- A story can be opened on the days of the first and last surveys, but can't be called unopened then.
+- A day out of the menu is unknown, unless clocks that go back past midnight split it in two and the
+  story was listed for one piece. No time zone does that today.
+- A story can be opened on the days of the first and last surveys, but can't be called unopened
+  then.
 - A file proves nothing between two surveys if its inode or ctime changed, as after a chmod or a
   backup that restores access times, or if its access time went back or lies in the future.
 - A read while a survey is running proves no visit, since a link could have changed meanwhile.
-- Reads with no pause of over an hour form a run. A run is a sweep if it has a decoy, 3 stories in
-  2 seconds, half the stories in 10 minutes (at least 3, and 20 are always enough), or 90% of the
-  files with no decoy left alone. Files that couldn't have shown a read are left out of those shares.
+- Reads with no pause of over an hour form a run. A run is a sweep if it has a decoy, 3 stories in 2
+  seconds, half the stories in 10 minutes (at least 3, and 20 are always enough), or 90% of the
+  files with no decoy left alone. Files that couldn't have shown a read are left out of those
+  shares.
 - A read counts toward a sweep even if the file's ctime moved afterward. So copying many files in
   again can look like one, if they get their old inodes back.
 - Files on a disk that may lose access times don't count as left alone by a run that read a story on
@@ -43,8 +56,10 @@
 - Links in the media folder are followed wherever they lead, and what they reach counts as media.
 - A menu is refused if a line like `#1 Dock`, with no space after the `#`, has lines indented below
   it, since it could be a comment or a title. Indents have to be plain spaces.
-- A menu that has other hard links is refused if any part of the media folder can't be listed.
-- No survey is saved if no media file is found, the disk fails, or the clock is behind the latest one.
+- A menu that has other hard links is refused if any part of the media can't be searched.
+- A survey whose summary can't be printed is still saved, though it exits with 2.
+- No survey is saved if no media file is found, the disk fails, or the clock is behind the latest
+  one.
 - A damaged survey stops a report, which names it. Old surveys are never deleted.
 - A survey with no `unidentified` list, from an older build, has its denied paths taken for missing.
 - The spreadsheet is UTF-8, and starts with a byte-order mark for Excel.

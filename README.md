@@ -10,7 +10,8 @@ Build it with `stet build -o tmp/unopened`, and put that file on the kiosk's PAT
 
 Describe the kiosk's menu in menu.txt, outside the media folder. A title with titles below it is a
 menu, and any other is a story. Each `-` line names a file that the screen reads, from the top of
-the media folder. List a file everywhere that it's used, so that shared files can be recognized.
+the media folder. List a file everywhere that it's used, so that shared files can be recognized. A
+`#` line is a comment, so to comment out a story, mark its files' lines too.
 
     # The home screen's own files come first.
     - home.jpg
@@ -80,19 +81,20 @@ failure.
 
 A decoy is a file that backups read and the kiosk never does. Put one that isn't empty among the
 media, and list it in the menu as `! decoy.jpg`. It's optional, but without one a very busy day can
-be taken for a sweep, and a scan that's both slow and partial can be taken for visitors. If a backup
-reads the files every night, every day is unknown, so leave the media out of it.
+be taken for a sweep. A scan that skips the decoy, as an incremental backup does, can still be taken
+for visitors. If a backup reads the files every night, hardly any day can be judged, so leave the
+media out of it.
 
 Two things can make a story wrongly seem neglected, and a survey can't see either: a kiosk that
 shows it from a cache of its own, and `chattr +A` on just its files. Before you retire a story, open
 it yourself, and check that the next day's report shows that.
 
 Three things can make a story wrongly seem opened:
-- A backup that looks like visitors. Besides a partial one, that can be one whose traces are over an
-  hour apart, or one that had only just begun at the latest survey.
-- A file that's shared without a survey seeing it, because the menu leaves out a use, a link came
-  and went between two surveys, or the file's other name couldn't be examined. So mend whatever a
-  survey says that it can't examine.
+- A backup that looks like visitors. That can be a partial or incremental one, one that takes over
+  an hour, one whose traces the story's disk lost, or one that had only just begun at the latest
+  survey.
+- A file that's shared without a survey seeing it, because the menu leaves out or misspells a use,
+  or a link came and went between two surveys. So mend whatever a survey says that it can't examine.
 - Anyone else who reads the story's file, as when staff preview it.
 
 ## What's proved, and what's tested
@@ -100,10 +102,10 @@ Three things can make a story wrongly seem opened:
 These are proved of the rows that both reports are made from, for any surveys and any time zone. The
 claims are on `rows` in src/report.stet, and src/evidence.stet defines their terms. A file is a
 story's *own* if the survey found nothing else in the menu with the same path, or the same device
-and inode.
+and inode, and noted no path that was denied or was a folder.
 - **A shared file proves no visit.** A story is opened on a day only if a file that was its own at
   two surveys in a row kept its inode and ctime, and its access time advanced to a moment on that
-  day, between those surveys. That the disk's times were the kind that show reads is only tested.
+  day, between those surveys, and neither survey found its disk frozen or FAT.
 - **No hidden visit is ruled out.** A story shows no sign of use only on a day after the first
   survey's and before the last's. Wherever two surveys in a row span part of that day and either
   lists the story, it had files of its own, the same ones at both, and their access times rule out
@@ -118,21 +120,24 @@ and inode.
 Calling every day unknown would satisfy those proofs. That days do get judged is only tested, and so
 are reading the menu and the mount options, taking and loading surveys, and printing the rows.
 
-These cover how it reaches files:
-- **Media files are only looked up.** The compiler checks that the code which learns their names
-  only lists folders, and looks up metadata and real paths. The lookups use `O_PATH` handles, which
-  can't read a file or move its access time.
+These cover how it reaches files. package.stet lets it write only among the surveys, but doesn't
+limit where it reads, since links in the media folder can lead anywhere.
+- **Media files are only looked up.** The compiler checks that the code which examines them only
+  lists folders, and looks up metadata and real paths. The lookups use `O_PATH` handles, which can't
+  read a file or move its access time.
 - **The menu isn't a media file.** That's checked on every run, and it's proved that the menu is
-  read only after the check has passed. The check itself is only tested. It follows symbolic links,
-  and searches the media folder if the menu has other hard links. It can't see through a bind mount,
-  and it believes `--media`. A report reads whatever in its folder is named like a survey, unchecked.
+  read only after the check has passed. The check itself is only tested. It searches the media
+  folder, and whatever that links to, for the menu's device and inode. It can miss a link in a part
+  that can't be listed, and it believes `--media`. A report reads whatever in its folder is named
+  like a survey, even a hard link to a media file.
 - **Nothing is replaced or removed.** The compiler checks that the program only makes folders, locks
   one and saves files under new names. Surviving a crash or a power cut is tested on a simulated disk.
 
 A simulated kiosk checks the verdicts against its true visits. It has changes to and from summer
-time, a decoy, a link that's pointed elsewhere, missing and replaced files, remounts, menu edits, and
-slow surveys and backups that overlap visits and each other. Its backups read every file, and take
-up to an hour. Scripts check on the real kernel that surveys raise no open or access event on a
-media file, even if it's given as the menu, that links are recognized, and that real reads and a
-real `tar` are told apart. A report on three years of 5,000 files took 8 seconds and 455 MB, from
-1.1 GB of surveys.
+time, a decoy, a link that's pointed elsewhere or denied, missing and replaced files, chmods,
+remounts, menu edits, and slow surveys and backups that overlap visits and each other. Its backups
+read every file, and take up to an hour.
+
+Scripts check on the real kernel that surveys raise no open or access event on a media file, even if
+it's given as the menu, that links are recognized, and that real reads and a real `tar` are told
+apart. A report on three years of 5,000 files took 6 seconds and 455 MB, from 1.1 GB of surveys.
