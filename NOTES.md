@@ -1,25 +1,7 @@
 # Notes
 
 ## Open questions
-- **What does the kiosk's menu look like on disk?** The spec doesn't say, so curators describe it in
-  an indented outline. A real kiosk's own format would need converting to that.
-- **How long until a story seems neglected?** Seven days that could be judged, with no opening in
-  the period. That's a guess, so it's an option.
-- **What counts as a sweep?** No real kiosk's data was at hand. The signs lean toward calling a busy
-  day unknown, rather than calling a backup a visit. Under strictatime with no decoy, that cost a
-  busy simulated kiosk 24 days in 60. Yet these backups still pass for visits:
-  - An incremental one that reads just a new file. Distrusting each file's first read after a change
-    would stop that, and lose real visits.
-  - A nightly one that takes hours, when relatime hides its start, even if there's a decoy. Calling
-    the day after each sweep unknown would stop that.
-  - One on a disk that lost most of its traces. The alternative is to judge nothing on such a disk.
-  - A slow one that skips an empty decoy, as tar does. The alternative is to refuse an empty decoy.
-- **Should a story seem neglected if its files have never been seen to record a read?** It does,
-  since that's the story nobody opens. But `chattr +A` or the kiosk's own cache looks just the same.
-- **Should one denied path blank the whole report?** A path that a survey may not examine, or that's
-  a folder, could lead to any story's file. So to keep rule 2, no story is judged on either side of
-  that survey, which says so and exits with 1. The alternative is to doubt only the path's own
-  story, and risk a false visit. A path that's just missing casts no such doubt.
+None.
 
 ## Rules that must always hold
 1. Media files are never opened, and never changed.
@@ -30,8 +12,23 @@
 6. A story that's known to have been opened is never called neglected, and unknown days never count
    against a story.
 7. A saved survey is never lost or altered, even by a crash or a second run.
+8. Whenever a denied path or a folder leaves a day of the period unjudged, the report that curators
+   read names or counts that path.
 
 ## Other rules
+- The menu is an indented outline. A kiosk's own format has to be converted to that.
+- A story seems neglected after seven quiet days by default, even if its files have never been seen
+  to record a read.
+- The signs of a sweep lean toward calling a busy day unknown, even where that costs a busy kiosk
+  some days. Nothing more is guessed about incremental backups, nightly ones that take hours, or
+  disks that lose traces.
+- A path that's denied or is a folder could lead to any story's file, so no story is judged on
+  either side of the survey that noted it. A path that's just missing casts no such doubt.
+- The report's Evidence ends with such paths, from each survey whose reach includes a day of the
+  period. That runs from the day on which the survey before it started to the day on which the one
+  after it finished, with its own day where there's none.
+- Each of those paths comes once, in byte order, with the day on which the latest of those surveys
+  that noted it started, even if that's outside the period. Five are named, and the rest counted.
 - Opening a story is assumed to read at least one of its own files.
 - A file is also shared if a menu screen uses it, or if two stories reach it by different links.
 - A story is known by its titles from the home screen down, so renaming or moving it starts a new
