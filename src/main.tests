@@ -60,6 +60,34 @@ test "a missing file is reported, and the survey is still saved" with scenarios 
   })
 }
 
+const decoy_outline = "! decoy.jpg\nFerry\n  - ferry.mp4\nNets\n  - nets.mp4\n"
+
+const two_stories_saved =
+  "Saved a survey of 2 stories.\nAccess times are updated only daily (relatime).\n"
+
+test "an empty decoy is reported, and the survey is still saved" with scenarios {
+  with_kiosk(() => {
+    write_file("menu.txt", decoy_outline)
+    write_file("media/decoy.jpg", "")
+    expect run_command(survey_command) == CommandResult {
+      exit_code: 1,
+      stdout: two_stories_saved,
+      stderr: "unopened: can't examine decoy.jpg: it's an empty decoy, which a backup may skip\n",
+    }
+
+    expect saved_surveys() == 1
+  })
+}
+
+test "a story's file may be empty" with scenarios {
+  with_kiosk(() => {
+    write_file("menu.txt", decoy_outline)
+    write_file("media/decoy.jpg", "x")
+    write_file("media/ferry.mp4", "")
+    expect run_command(survey_command) == CommandResult { stdout: two_stories_saved }
+  })
+}
+
 test "a visit through a link that the survey can't see opens no other story" with scenarios {
   with_kiosk(() => {
     write_file("menu.txt", "Ferry\n - ferry.mp4\nNets\n - nets.mp4\nMill\n - private/film.mp4")

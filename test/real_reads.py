@@ -3,6 +3,7 @@
 import csv
 import json
 import os
+import shutil
 import subprocess
 import sys
 import time
@@ -14,13 +15,15 @@ now = datetime.now(timezone.utc)
 os.environ["TZ"] = f"NOON{now.hour - 12}"
 
 
-def run(arguments):
-    return subprocess.check_output([os.environ["PROGRAM"], *arguments.split()], text=True)
+def run(arguments, exit_code=0):
+    outcome = subprocess.run([os.environ["PROGRAM"], *arguments.split()], capture_output=True, text=True)
+    assert outcome.returncode == exit_code, outcome
+    return outcome.stdout
 
 
-def survey(shift_days):
+def survey(shift_days, exit_code=0):
     """Takes a survey, and moves it by some days, since the test can't wait for them to pass."""
-    output = run("survey --menu menu.txt --media media --surveys log")
+    output = run("survey --menu menu.txt --media media --surveys log", exit_code)
     path = max(Path("log").iterdir())
     saved = json.loads(path.read_text())
     saved["started"] = saved["finished"] = (now + timedelta(days=shift_days)).isoformat()
@@ -58,3 +61,15 @@ max(Path("log").iterdir()).unlink()
 subprocess.check_call(["tar", "cf", "backup.tar", "media"])
 survey(1)
 assert findings_today() == ["a backup or a scan seems to have read the files"] * 3, findings_today()
+
+# tar skips an empty decoy. This kiosk has too few stories for a burst to give the backup away.
+shutil.rmtree("log")
+(media / "decoy").touch()
+for name in ["ferry", "mill", "decoy"]:
+    os.utime(media / name, (1000, 1000))
+Path("menu.txt").write_text("! decoy\nFerry\n - ferry\nMill\n - mill\n")
+
+survey(-1, exit_code=1)
+subprocess.check_call(["tar", "cf", "backup.tar", "media"])
+survey(1, exit_code=1)
+assert findings_today() == ["a backup or a scan seems to have read the files"] * 2, findings_today()
