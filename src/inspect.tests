@@ -3,12 +3,16 @@ import tasks
 
 with Fs, Disk, FileInfo, FileControl = FakeDisk.new()
 
-fn survey_of(names: [Str]) -> (Survey, List<Text>) {
+fn survey_by(outline: Str) -> (Survey, List<Text>) {
   mounted = [
     Mount { id: 1, parent: 0, point: "/".bytes, recording: :daily },
     Mount { id: 2, parent: 1, point: "/here/media/card".bytes, recording: :frozen },
   ]
-  take_survey(menu.parse("Ferry\n" + names.map(name => "  - {name}\n").join("")), "media", mounted)
+  take_survey(menu.parse(outline), "media", mounted)
+}
+
+fn survey_of(names: [Str]) -> (Survey, List<Text>) {
+  survey_by("Ferry\n" + names.map(name => "  - {name}\n").join(""))
 }
 
 test "a survey notes each file's access time, and leaves it alone" {
@@ -62,6 +66,50 @@ test "a failing disk stops the survey" {
   Fs.files["media/a.mp4"] = [1]
   FileInfo.stat.answer_next(:failed(:other))
   expect survey_of(["a.mp4"]) fails io.Error { .. }
+}
+
+table Name      | is_empty: Bool {
+  full          | false
+  link_to_full  | false
+  empty         | true
+  link_to_empty | true
+  hard_to_empty | true
+  gone          | false
+}
+
+type Use = story | home | decoy
+
+fn outline_of(uses: [(Use, Name)]) -> Text {
+  "Ferry\n"
+    + uses
+      .map(((use, file)) => match use {
+        :story => "Story {file.name}\n - {file.name}\n"
+        :home => "- {file.name}\n"
+        :decoy => "! {file.name}\n"
+      })
+      .join("")
+}
+
+// A report has only the surveys to go on, so such a decoy can hide no sweep and cast no doubt.
+test "listing empty decoys changes nothing that a survey saves" (drawn: List<(Use, Name)>) {
+  Fs.files["media/full"] = [1]
+  Fs.files["media/empty"] = []
+  file_details.make_symlink("full", "media/link_to_full")
+  file_details.make_symlink("empty", "media/link_to_empty")
+  file_details.make_hard_link("media/empty", "media/hard_to_empty")
+
+  uses = Set.of(drawn).keys()
+  others = uses.filter(((use, file)) => not (use == :decoy and file.is_empty))
+  (found, problems) = survey_by(outline_of(uses))
+  plain = survey_by(outline_of(others)).0
+  expect found == Survey { ..plain, started: found.started, finished: found.finished }
+
+  // Every other file is examined, and each empty decoy is reported once.
+  expect found.sightings.map(file => file.state is none) == others.map(use => use.1 == :gone)
+  for file in Name.all {
+    expect problems.count(problem => problem.starts_with("{file.name}: it's an empty decoy"))
+      == Int(file.is_empty and uses.has((:decoy, file)))
+  }
 }
 
 table Folder | path: Str {
