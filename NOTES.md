@@ -4,7 +4,7 @@
 None.
 
 ## Rules that must always hold
-1. Media files are never opened, and never changed.
+1. Media files are never opened, not even to learn that one is empty, and never changed.
 2. A file that several stories share never proves a visit to any one of them.
 3. A day with a detected sweep is unknown for every story.
 4. Results are never presented as visitor counts.
@@ -14,6 +14,7 @@ None.
 7. A saved survey is never lost or altered, even by a crash or a second run.
 8. Whenever a denied path or a folder leaves a day of the period unjudged, the report that curators
    read names or counts that path.
+9. Listing an empty decoy never hides a sweep that would be caught with no decoy listed.
 
 ## Other rules
 - The menu is an indented outline. A kiosk's own format has to be converted to that.
@@ -51,6 +52,8 @@ None.
 - Whether a run left a file alone is judged by the first survey that's over an hour after it, or by
   the latest until there's one. So the next survey can turn an opened day into a swept one.
 - Links in the media folder are followed wherever they lead, and what they reach counts as media.
+- A decoy is empty if it has 0 bytes after following links. The survey is saved as if that line
+  weren't in the menu, so a story that lists the same file keeps it as its own.
 - A menu is refused if a line like `#1 Dock`, with no space after the `#`, has lines indented below
   it, since it could be a comment or a title. Indents have to be plain spaces.
 - A menu that has other hard links is refused if any part of the media can't be searched.

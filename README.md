@@ -66,8 +66,8 @@ After twelve days, one might say:
 use make a story seem neglected (7 by default). `--csv` prints a row for each story and day, with
 the reason for each unknown one. Days are in the local time zone, or in `TZ`.
 
-The exit code is 0 for success, 1 if a survey was saved with some files unexamined, and 2 for a
-failure.
+The exit code is 0 for success, 1 if a survey was saved with some files unexamined or a decoy empty,
+and 2 for a failure.
 
 ## How it judges the evidence
 
@@ -84,6 +84,10 @@ media, and list it in the menu as `! decoy.jpg`. It's optional, but without one 
 be taken for a sweep. A scan that skips the decoy, as an incremental backup does, can still be taken
 for visitors. If a backup reads the files every night, hardly any day can be judged, so leave the
 media out of it.
+
+tar skips empty files, so a survey ignores an empty decoy, names it on standard error and exits
+with 1. Surveys that an older build saved can't say what was empty. In those, an empty decoy still
+counts as left alone, and can make a full backup pass for visitors.
 
 Two things can make a story wrongly seem neglected, and a survey can't see either: a kiosk that
 shows it from a cache of its own, and `chattr +A` on just its files. Before you retire a story, open
@@ -138,6 +142,9 @@ time, a decoy, a link that's pointed elsewhere or denied, missing and replaced f
 remounts, menu edits, and slow surveys and backups that overlap visits and each other. Its backups
 read every file, and take up to an hour.
 
+Drawn menus check that listing an empty decoy changes nothing that a survey saves.
+
 Scripts check on the real kernel that surveys raise no open or access event on a media file, even if
-it's given as the menu, that links are recognized, and that real reads and a real `tar` are told
-apart. A report on three years of 5,000 files took 6 seconds and 455 MB, from 1.1 GB of surveys.
+it's an empty decoy or is given as the menu, that links are recognized, and that real reads and a
+real `tar` are told apart. A report on three years of 5,000 files took 6 seconds and 455 MB, from
+1.1 GB of surveys.

@@ -3,7 +3,7 @@ import file_details
 import io
 import system
 import unix
-import ./menu { Menu }
+import ./menu { Entry, Menu }
 import ./mounts { Mount }
 import ./survey { FileId, FileState, Sighting, Survey }
 
@@ -41,11 +41,14 @@ fn path_in(folder: Path, name: Str) -> Path {
   (folder.inside(name) else panic("menus and listings have only plain paths")).any_links()
 }
 
-fn examine(media: Path, name: Str, mounted: [Mount]) -> FileState {
-  path = path_in(media, system.decode_file_name(name))
+type EmptyDecoy {}
+
+fn examine(media: Path, entry: Entry, mounted: [Mount]) -> FileState {
+  path = path_in(media, system.decode_file_name(entry.path))
   metadata = file_details.metadata(path, follow: true) else fail io.error(path, :missing)
   if metadata.kind == :folder { fail io.error(path, :is_folder) }
   if metadata.kind != :file { fail io.error(path, :not_file) }
+  if entry.owner == :decoy and metadata.size == 0 { fail EmptyDecoy {} }
 
   FileState {
     id: id_of(metadata),
@@ -68,11 +71,20 @@ pub fn take_survey(menu: Menu, media: Path, mounted: [Mount]) -> (Survey, List<T
   started = Clock.now()
   var sightings = List<Sighting>(), problems = Set<Text>(), unidentified = Set<Text>()
   for entry in menu.entries {
-    state: FileState? = examine(media, entry.path, mounted) catch e {
-      if not is_about_one_file(e) { fail e }
-      problems.add("{entry.path}: {e.reason}")
-      if e.reason is :denied | :is_folder { unidentified.add(entry.path) }
-      none
+    state: FileState? = examine(media, entry, mounted) catch failure {
+      match failure {
+        // It gets no sighting, since even one with no state would make its path a shared one.
+        EmptyDecoy(_) => {
+          problems.add("{entry.path}: it's an empty decoy, which a backup may skip")
+          continue
+        }
+        io.Error(e) => {
+          if not is_about_one_file(e) { fail e }
+          problems.add("{entry.path}: {e.reason}")
+          if e.reason is :denied | :is_folder { unidentified.add(entry.path) }
+          none
+        }
+      }
     }
 
     sightings.push(Sighting { path: entry.path, owner: entry.owner, state })

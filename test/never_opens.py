@@ -56,6 +56,14 @@ assert len([json.loads(path.read_text()) for path in Path("log").iterdir()]) == 
 assert not has_events(watcher), "a survey touched a media file"
 assert film.stat().st_atime == 1000
 
+# Nor is a decoy opened to learn that it's empty.
+Path("media/decoy").touch()
+Path("with-decoy.txt").write_text("! decoy\nFerry\n  - ferry.mp4\n")
+assert has_events(watcher)
+outcome = subprocess.run(command("with-decoy.txt"), capture_output=True, text=True)
+assert outcome.returncode == 1 and "decoy: it's an empty decoy" in outcome.stderr, outcome
+assert not has_events(watcher), "a survey touched the decoy"
+
 # A folder's watch misses a read through a hard link elsewhere, so the film is watched too.
 film_watcher = watch(film)
 for menu in [film, "hard", "soft", "soft-to-hard"]:
