@@ -5,6 +5,7 @@ import server/scenarios {
   CommandResult, check_all_or_nothing, main_host, remove_file, run_command, start_command, wait,
   write_file,
 }
+import zone
 import ./kiosk { Kiosk, on }
 import ./mounts { Recording }
 import ./survey { Survey }
@@ -252,6 +253,80 @@ test "nothing seems neglected on a disk whose times are frozen" with scenarios {
     text = run_command("report --surveys log --quiet-days 1").stdout
     expect text.contains("Net menders: the disk doesn't keep dependable access times")
     expect text.contains("were frozen (noatime") and not text.contains("neglected")
+  })
+}
+
+const four_stories =
+  "- home.jpg\nFerry\n - ferry.mp4\nNets\n - nets.mp4\nMill\n - mill.mp4\nSchool\n - school.mp4"
+
+fn save(survey: Survey) {
+  name = zone.format("survey-%Y-%m-%dT%H%M%S%.6fZ.json", survey.started)
+  write_file("log/{name}", json.encode(survey))
+}
+
+fn kiosk_installed(at: Moment) -> Kiosk {
+  var kiosk = Kiosk(four_stories)
+  for _, edit file in kiosk.files { (file.accessed, file.changed) = (at, at) }
+  kiosk
+}
+
+test "a visit twenty minutes after the media was copied in opens its story" with scenarios {
+  with_kiosk(() => {
+    var kiosk = kiosk_installed(on(1, 9h))
+    save(kiosk.survey(on(1, 9h + 10m)))
+    kiosk.read("ferry.mp4", on(1, 9h + 20m))
+    save(kiosk.survey(on(1, 9h + 30m)))
+    expected = """
+      Kiosk stories, 2027-03-01 to 2027-03-01
+      These are days on which a story's files were read. They aren't visitor counts.
+
+      Evidence
+        At the latest survey, access times were updated only daily (relatime).
+
+      Opened
+        Ferry: most recently on 2027-03-01
+
+      Can't be judged
+        Nets: the surveys don't cover the whole day
+        Mill: the surveys don't cover the whole day
+        School: the surveys don't cover the whole day
+
+      March 2027
+                1
+        Ferry   X
+        Nets    ?
+        Mill    ?
+        School  ?
+
+      X opened    . no sign of use    ? unknown
+
+      """
+    expect run_command("report --surveys log") == CommandResult { stdout: expected }
+  })
+}
+
+test "a visit on the morning after the media was copied in opens its story" with scenarios {
+  with_kiosk(() => {
+    var kiosk = kiosk_installed(on(1, 15h))
+    save(kiosk.survey(on(2, 5m)))
+    kiosk.read("home.jpg", on(2, 10h))
+    kiosk.read("nets.mp4", on(2, 10h + 20s))
+    save(kiosk.survey(on(3, 5m)))
+    expect run_command("report --surveys log").stdout
+      .contains("(relatime).\n\nOpened\n  Nets: most recently on 2027-03-02\n\nCan't be judged\n")
+  })
+}
+
+test "a slow sweep of media that was just copied in is still a sweep" with scenarios {
+  with_kiosk(() => {
+    var kiosk = kiosk_installed(on(1, 9h))
+    save(kiosk.survey(on(1, 9h + 10m)))
+    for turn, path in kiosk.files.keys() { kiosk.read(path, on(1, 9h + 20m + 15m * turn)) }
+    save(kiosk.survey(on(1, 13h)))
+    expect run_command("report --surveys log").stdout.contains(
+      "  2027-03-01 looks swept by a backup or a scan: nearly every file seems to have been read.\n"
+        + "\nCan't be judged\n  Ferry: a backup or a scan seems to have read the files\n"
+    )
   })
 }
 
