@@ -240,3 +240,97 @@ test "a visit to a story on a disk that may lose times isn't a sweep" {
 
   expect sweeps.is_empty()
 }
+
+// How long before its ctime a copied file's access time is.
+table Method   | age: Duration {
+  quick        | 0s
+  slow         | 3s
+  keeping_time | 5h  // as by cp -a
+}
+
+// What an earlier survey saw of the files that are copied in, if there was one.
+type Before = no_survey | missing | unlisted | other_inodes | overwritten
+type Minutes = Int where 1 <= it <= 600
+
+type Install {
+  is_strict: Bool,
+  before: Before,
+  method: Method,
+  is_listed_late: Bool,  // a survey comes between the copy and the new menu
+  is_surveyed: Bool,     // a survey comes between the new menu and the first read
+  until_read: Minutes,
+  until_survey: Minutes,  // after the last read
+}
+
+fn Install.first_read(self) -> Moment { on(2) + 1m * @until_read }
+
+// Copies in six stories as day 2 starts, and reads these of them in turn.
+fn Install.sweeps(self, stories: [Int], pause: Duration) -> List<Sweep> {
+  var kiosk = Kiosk(numbered_outline(6), if @is_strict { :every_read } else { :daily })
+  var log = ReadLog()
+  old_menu = Kiosk { outline: "Soon", files: Map() }
+  match @before {
+    :no_survey => {}
+    :missing => log.add(Kiosk { ..kiosk, files: Map() }.survey(on(1)))
+    :unlisted => log.add(old_menu.survey(on(1)))
+    :other_inodes | :overwritten => log.add(kiosk.survey(on(1)))
+  }
+
+  for _, edit file in kiosk.files {
+    file.changed = on(2)
+    if @before == :overwritten { continue }
+    (file.id.inode, file.accessed) = (file.id.inode + 100, on(2) - @method.age)
+  }
+
+  if @is_listed_late { log.add(old_menu.survey(on(2, 20s))) }
+  if @is_surveyed { log.add(kiosk.survey(on(2, 30s * @until_read))) }
+  for turn, story in stories { kiosk.read("{story}", @first_read() + pause * turn) }
+  log.add(kiosk.survey(@first_read() + pause * (stories.size - 1) + 1m * @until_survey))
+  log.find_sweeps()
+}
+
+test "visits to some new files are no sweep, however they were copied in" (install: Install) {
+  expect install.sweeps(List.filled_by(each(1, 5), story => story), 6m) == []
+}
+
+test "under relatime, a new file was left alone until its first read" (install: Install) {
+  sweeps = Install { ..install, is_strict: false }.sweeps([0, 1, 2, 3, 4, 5], 61m)
+  expect sweeps.all(sweep => sweep.span.from > install.first_read())
+}
+
+test "a read of all the new files is a sweep, however they were copied in" (install: Install) {
+  (start, pause) = (install.first_read(), each(1s, 1h))
+  expect install.sweeps([0, 1, 2, 3, 4, 5], pause).map(sweep => sweep.span)
+    == [Span { from: start, to: start + pause * 5 }]
+}
+
+type Trouble = missing | led_elsewhere | frozen | frozen_and_unlisted | trace_lost
+
+test "a file that looks unread doesn't vouch for a run that it may have missed or hidden" {
+  var kiosk = Kiosk(numbered_outline(6)), log = ReadLog()
+  var troubled = copy kiosk
+  match each(Trouble.all) {
+    :missing => _ = troubled.files.swap_remove("5")
+    :led_elsewhere => troubled.file("5").id.inode = 100
+    :frozen => troubled.file("5").recording = :frozen
+    :frozen_and_unlisted => troubled = Kiosk(numbered_outline(5), :frozen)
+    :trace_lost => troubled.read("5", on(2) - 1h)
+  }
+
+  log.add(kiosk.survey(on(1)))
+  log.add(troubled.survey(on(2)))
+  kiosk.read_first(5, on(2, 2h), 6m)
+  log.add(kiosk.survey(on(3)))
+  expect log.find_sweeps().map(sweep => sweep.span.from) == [on(2, 2h)]
+}
+
+test "a file that's copied in once a run has begun wasn't left alone by it" {
+  sweeps = sweeps_in(numbered_outline(6), (kiosk, day) => if day == 1 {
+    kiosk.read_first(5, on(1, 2h), 6m)
+    edit file = kiosk.file("5")
+    copied = on(1, 2h + each(0s, 10m, 5h))
+    (file.id.inode, file.accessed, file.changed) = (100, copied, copied)
+  })
+
+  expect sweeps.map(sweep => sweep.span.from) == [on(1, 2h)]
+}
