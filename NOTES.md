@@ -47,6 +47,12 @@ None.
   shares.
 - A read counts toward a sweep even if the file's ctime moved afterward. So copying many files in
   again can look like one, if they get their old inodes back.
+- A file that was copied in before a run's first recorded read, and hasn't been read since, counts
+  as left alone by that run, however recently it was copied. Its ctime is taken for the time of the
+  copy, so a chmod counts as one too. Under relatime, a file whose first read is known to have come
+  later counts as well.
+- That doesn't apply if, since the copy, a survey couldn't examine the path, found it frozen or
+  leading to another file, or found that any frozen disk had begun to record reads again.
 - Files on a disk that may lose access times don't count as left alone by a run that read a story on
   a dependable disk.
 - Whether a run left a file alone is judged by the first survey that's over an hour after it, or by

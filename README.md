@@ -96,7 +96,8 @@ it yourself, and check that the next day's report shows that.
 Three things can make a story wrongly seem opened:
 - A backup that looks like visitors. That can be a partial or incremental one, one that takes over
   an hour, one whose traces the story's disk lost, or one that had only just begun at the latest
-  survey.
+  survey. It can also be one that missed new files, because they were copied in or changed just as
+  it began, or were moved in later with their folder.
 - A file that's shared without a survey seeing it, because the menu leaves out or misspells a use,
   or a link came and went between two surveys. So mend whatever a survey says that it can't examine.
 - Anyone else who reads the story's file, as when staff preview it.
@@ -140,9 +141,11 @@ limit where it reads, since links in the media folder can lead anywhere.
 A simulated kiosk checks the verdicts against its true visits. It has changes to and from summer
 time, a decoy, a link that's pointed elsewhere or denied, missing and replaced files, chmods,
 remounts, menu edits, and slow surveys and backups that overlap visits and each other. Its backups
-read every file, and take up to an hour.
+read every file, and take up to an hour. A day may wrongly show as opened there only if a file was
+copied in or changed behind a running backup.
 
-Drawn menus check that listing an empty decoy changes nothing that a survey saves.
+Drawn menus check that listing an empty decoy changes nothing that a survey saves. Drawn ways of
+copying files in check that a visit to them is no sweep, and that a read of them all is one.
 
 Scripts check on the real kernel that surveys raise no open or access event on a media file, even if
 it's an empty decoy or is given as the menu, that links are recognized, and that real reads and a

@@ -165,6 +165,7 @@ type World {
   surveys: List<Survey> = [],
   visits: Set<(Story, Date)> = Set(),
   days_without_mill: Set<Date> = Set(),
+  days_of_disguised_backups: Set<Date> = Set(),
 }
 
 fn World.new(setup: Setup) -> World {
@@ -254,6 +255,15 @@ fn World.toggle_missing(edit self, path: Str) {
   }
 }
 
+// A file that changes just after a backup has passed it can look exactly like one that was copied
+// in before some visits. It counts as left alone, so the rest of that backup may pass for visitors.
+fn World.note_change(edit self, media: Media) {
+  if not @kiosk.files.has(media.name) or @steps.any(step => step.1 == :back_up(media)) { return }
+  for (at, step) in @steps {
+    if step is :back_up(_) { @days_of_disguised_backups.add(@place.date(at)) }
+  }
+}
+
 // A survey follows each change of the mount, the menu or a link, since no program could notice one
 // that was made and undone between two surveys.
 fn World.play(edit self, event: Event) {
@@ -286,6 +296,7 @@ fn World.play(edit self, event: Event) {
     :toggle_loan => @is_film_lent = not @is_film_lent
   }
 
+  if event is :replace_file(media) | :chmod(media) | :toggle_missing(media) { @note_change(media) }
   if event is :next_day | :survey | :point_link(_) | :toggle_listed | :remount(_) | :toggle_loan {
     @start_survey(0s)
   }
@@ -307,7 +318,7 @@ fn expect_true_verdicts(setup: Setup, events: [Event]) {
   for day in time.date(start - 24h).through(time.date(world.now + 24h)) {
     for story in Story.all {
       match history.verdict([story.title], day) {
-        :opened => expect world.visits.has((story, day))
+        :opened => expect world.visits.has((story, day)) or world.days_of_disguised_backups.has(day)
         :unopened => expect not world.visits.has((story, day))
         :unknown(_) => {}
       }
@@ -410,6 +421,20 @@ test "a backup is caught when it overlaps a survey, a remount or a change of a l
     ],
   )
   expect_true_verdicts(Setup { is_strict: false, place: each(Place.all) }, events)
+}
+
+test "a file that's replaced behind a backup disguises it only if no earlier read is on record" {
+  (minutes, verdict) = each((0, Verdict.opened), (1, Verdict.unknown(:sweep)))
+  var world = World(Setup { is_strict: false })
+  events: List<Event> = [
+    :toggle_listed,
+    :slow_backup(:nets, 1),
+    :wait(minutes),
+    :replace_file(:nets),
+    :next_day,
+  ]
+  for event in events { world.play(event) }
+  expect world.history().verdict(["Ferry"], time.date(on(1))) == verdict
 }
 
 test "a link that changes during a survey proves no visit" {

@@ -4,6 +4,7 @@
 // it, so a sweep is caught whole even if it slows down or carries on past midnight or a survey.
 import ./findings { Span }
 import ./mounts { Recording }
+import ./outages { Outages }
 import ./roles { Role }
 import ./survey { FileId, FileState, Survey }
 
@@ -24,15 +25,21 @@ type Source { path: Text, role: Role, is_dependable: Bool }
 type Read { at: Moment, source: Size }
 
 // A time in which nothing read the source. If it has no end, it lasted until the survey.
-type Unread { source: Size, since: Moment, until: Moment? = none }
+type Unread { source: Size, since: Moment, until: Moment? = none, is_fresh: Bool = false }
 
-fn Unread.covers(self, from: Moment, to: Moment) -> Bool {
+// A run may have begun with reads that left no trace, so the time has to start well before it. But
+// a fresh file counts however recently it was copied in.
+fn Unread.covers(self, first_read: Moment, to: Moment) -> Bool {
+  from = if @is_fresh { first_read } else { first_read - longest_pause }
   @since < from and if @until is some(end) { to < end } else { true }
 }
 
 // What the survey at `at` saw of a file. Nothing read the file after `unread_since`. Until
 // `unwatched_until` its path was out of the menu, led elsewhere, or was on a disk that showed no
 // reads.
+//
+// A file is fresh from its ctime, when it was copied in or changed, until it's next read. Even
+// relatime records that read.
 type Look {
   at: Moment,
   inode: Int,
@@ -40,9 +47,16 @@ type Look {
   lag: Duration,
   unread_since: Moment,
   unwatched_until: Moment?,
+  is_fresh: Bool,
 }
 
-fn Look.new(survey: Survey, file: FileState, before: Look?, previous_start: Moment?) -> Look {
+fn Look.new(
+  survey: Survey,
+  file: FileState,
+  before: Look?,
+  previous_start: Moment?,
+  was_fresh: Bool,
+) -> Look {
   was_watched = if before is some(look) {
     look.at == previous_start and look.inode == file.id.inode
   } else {
@@ -70,7 +84,28 @@ fn Look.new(survey: Survey, file: FileState, before: Look?, previous_start: Mome
     lag: file.recording.lag,
     unread_since,
     unwatched_until,
+    is_fresh: was_fresh and file.accessed <= file.changed,
   }
+}
+
+// Returns a time up to the file's latest read in which it had no other. relatime records one read
+// in a day, so one that comes this soon can't have overwritten another.
+fn Look.unread_before(
+  self,
+  source: Size,
+  changed: Moment,
+  before: Look?,
+  was_fresh: Bool,
+) -> Unread? {
+  lag = min(@lag, before?.lag else @lag)
+  if was_fresh and @accessed < max(changed, before?.at else changed) + lag {
+    return Unread { source, since: changed, until: @accessed, is_fresh: true }
+  }
+
+  earlier = try before
+  if @accessed >= earlier.at + lag { return none }
+  since = max(earlier.unread_since, max(changed, @unwatched_until else changed))
+  Unread { source, since, until: @accessed }
 }
 
 // A new file's access time is when it was made, which isn't a read, and isn't after its ctime. But
@@ -89,6 +124,7 @@ pub type ReadLog {
   unread: List<List<Unread>> = [],  // by survey
   starts: List<Moment> = [],        // by survey
   reads: List<Read> = [],
+  outages: Outages = Outages(),
 }
 
 pub fn ReadLog.new() -> ReadLog { ReadLog {} }
@@ -99,10 +135,18 @@ fn ReadLog.position_of(edit self, source: Source) -> Size {
   position
 }
 
+// Whether the file was in place and unread since its ctime, for all that earlier surveys show.
+fn ReadLog.was_fresh(self, path: Text, file: FileState, before: Look?) -> Bool {
+  if @outages.any_since(path, file.changed) { return false }
+  look = before else return true
+  look.at <= file.changed or (look.is_fresh and look.inode == file.id.inode)
+}
+
 // This also keeps reads that prove no visit, such as those from before the first survey, since they
 // can still give a sweep away.
 pub fn ReadLog.add(edit self, survey: Survey) {
   previous_start: Moment? = @starts.last()
+  @outages.add(survey)
   var unread = List<Unread>()
   for file in roles.assign(survey) {
     state = file.state else continue
@@ -113,8 +157,10 @@ pub fn ReadLog.add(edit self, survey: Survey) {
 
     is_dependable = state.recording.shows_absence
     source = @position_of(Source { path: file.path, role: file.role, is_dependable })
-    look = Look(survey, state, last_look, previous_start)
-    unread.push(Unread { source, since: look.unread_since })
+    was_fresh = @was_fresh(file.path, state, last_look)
+    look = Look(survey, state, last_look, previous_start, was_fresh)
+    since = if look.is_fresh { state.changed } else { look.unread_since }
+    unread.push(Unread { source, since, is_fresh: look.is_fresh })
 
     // A file that gets a new name brings its last read with it, which mustn't count again.
     at = state.accessed
@@ -122,12 +168,8 @@ pub fn ReadLog.add(edit self, survey: Survey) {
     if at <= survey.finished and shows_new_read(state, last_look) and not is_repeat {
       @reads.push(Read { at, source })
       @last_reads[state.id] = at
-
-      // relatime records one read in a day, so one this soon can't have overwritten another.
-      if last_look is some(before) and at < before.at + min(before.lag, look.lag) {
-        since =
-          max(before.unread_since, max(state.changed, look.unwatched_until else state.changed))
-        unread.push(Unread { source, since, until: at })
+      if look.unread_before(source, state.changed, last_look, was_fresh) is some(gap) {
+        unread.push(gap)
       }
     }
 
@@ -168,9 +210,9 @@ fn ReadLog.most_stories_within(self, run: [Read], length: Duration) -> Int {
 // Returns the sources that a run surely left alone. That excludes any whose trace a later read may
 // have overwritten, or relatime may have hidden, which for a nightly backup can be nearly all.
 fn ReadLog.untouched_by(self, run: [Read]) -> List<Size> {
-  // The run may have begun or ended with reads that left no trace, so a survey that was taken
-  // before it was over can't vouch for a file. The latest has to do until there's another.
-  (start, end) = (run[0].at - longest_pause, run[run.size - 1].at + longest_pause)
+  // The run may have ended with reads that left no trace, so a survey that was taken before it was
+  // over can't vouch for a file. The latest has to do until there's another.
+  (start, end) = (run[0].at, run[run.size - 1].at + longest_pause)
   survey = @starts.find_where(started => started > end) else (@starts.size - 1)
   gaps = @unread[survey].filter(gap => gap.covers(start, end))
   untouched = Set.of(gaps.map(gap => gap.source)).keys()

@@ -73,3 +73,13 @@ survey(-1, exit_code=1)
 subprocess.check_call(["tar", "cf", "backup.tar", "media"])
 survey(1, exit_code=1)
 assert findings_today() == ["a backup or a scan seems to have read the files"] * 2, findings_today()
+
+# Someone tries the program out on files that were copied in a moment ago.
+shutil.rmtree("log")
+subprocess.check_call(["cp", "-r", "media", "new-media"])
+Path("menu.txt").write_text("Ferry\n - ferry\nMill\n - mill\n")
+run("survey --menu menu.txt --media new-media --surveys log")
+time.sleep(0.05)
+Path("new-media/ferry").read_text()
+run("survey --menu menu.txt --media new-media --surveys log")
+assert findings_today() == ["opened", "the surveys don't cover the whole day"], findings_today()
