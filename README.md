@@ -89,6 +89,12 @@ tar skips empty files, so a survey ignores an empty decoy, names it on standard 
 with 1. Surveys that an older build saved can't say what was empty. In those, an empty decoy still
 counts as left alone, and can make a full backup pass for visitors.
 
+A listed path that's denied or is a folder could lead to any story's file, so no story is judged on
+either side of the survey that noted it. The report's Evidence ends with the first five such paths,
+and counts the rest. A path that's just missing gets no line.
+
+    school.mp4 couldn't be examined, most recently on 2027-03-04, so no story could be judged then.
+
 Two things can make a story wrongly seem neglected, and a survey can't see either: a kiosk that
 shows it from a cache of its own, and `chattr +A` on just its files. Before you retire a story, open
 it yourself, and check that the next day's report shows that.

@@ -1,6 +1,7 @@
 // Turns a series of surveys into a verdict for each story on each day.
 import time { Date }
 import zone { Zone }
+import ./blanks { Blanks }
 import ./calendar { day_of, days_of }
 import ./diaries { Diaries, Verdict, combine }
 import ./evidence
@@ -42,6 +43,7 @@ pub type History {
   pub readonly last_day: Date,
   pub readonly latest: Survey,
   pub readonly swept_days: Map<Date, Sign>,
+  pub readonly blanks: Blanks,
   diaries: Diaries,
   live_days: Set<Date>,  // the days with a read of any file on record
 
@@ -101,7 +103,7 @@ pub fn build<E>(count: Size, local: Zone, load: fn(Size) -> Survey fails E) -> H
     last ReadLog.find_sweeps returned found and found == result.sweeps
   }
 
-  var latest = load(0), diaries = Diaries(), live_days = Set<Date>()
+  var latest = load(0), diaries = Diaries(), blanks = Blanks(), live_days = Set<Date>()
   first_day = day_of(latest.finished, local)
   var read_log = ReadLog()
   read_log.add(latest)
@@ -126,6 +128,7 @@ pub fn build<E>(count: Size, local: Zone, load: fn(Size) -> Survey fails E) -> H
     next = load(position)
     read_log.add(next)
     live_days.add_all(diaries.add_between(latest, next, local))
+    blanks.add_between(latest, next, local)
     spec surveys = surveys + [next]
     latest = next
   }
@@ -137,6 +140,7 @@ pub fn build<E>(count: Size, local: Zone, load: fn(Size) -> Survey fails E) -> H
     last_day,
     latest,
     swept_days: days_swept_by(found, local),
+    blanks,
     diaries,
     live_days,
     surveys: proof_only(surveys),

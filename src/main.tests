@@ -330,6 +330,94 @@ test "a slow sweep of media that was just copied in is still a sweep" with scena
   })
 }
 
+// Takes a survey that may not examine these paths.
+fn Kiosk.survey_denied(self, at: Moment, paths: [Text]) -> Survey {
+  var survey = Survey { ..@survey(at), unidentified: copy paths }
+  for edit file in survey.sightings {
+    if paths.has(file.path) { file.state = none }
+  }
+
+  survey
+}
+
+fn evidence_in(command: Str) -> List<Text> {
+  (_, some(rest)) = run_command(command).stdout.cut_text("Evidence\n") else panic("no evidence")
+  rest.cut_text("\n\n").0.lines().map(line => "{line.trim()}")
+}
+
+const every_read_line = "At the latest survey, access times were updated at every read."
+
+fn unexamined_line(path: Str, day: Str) -> Text {
+  "{path} couldn't be examined, most recently on {day}, so no story could be judged then."
+}
+
+test "the report names the paths that blanked days of its period" with scenarios {
+  with_kiosk(() => {
+    var kiosk = Kiosk(four_stories, :every_read)
+    for day in 1..=8 {
+      denied: List<Text> = match day {
+        3 => ["school.mp4", "mill.mp4"]
+        4 => ["school.mp4"]
+        else => []
+      }
+
+      save(kiosk.survey_denied(on(day, 5m), denied))
+      for path in ["home.jpg", "ferry.mp4"] { kiosk.read(path, on(day, 11h)) }
+    }
+
+    expected = """
+      Kiosk stories, 2027-03-01 to 2027-03-08
+      These are days on which a story's files were read. They aren't visitor counts.
+
+      Evidence
+        At the latest survey, access times were updated at every read.
+        mill.mp4 couldn't be examined, most recently on 2027-03-03, so no story could be judged then.
+        school.mp4 couldn't be examined, most recently on 2027-03-04, so no story could be judged then.
+
+      Opened
+        Ferry: most recently on 2027-03-07
+
+      Can't be judged
+        Nets: no sign of use, but only 2 of the 7 days needed could be judged
+        Mill: no sign of use, but only 2 of the 7 days needed could be judged
+        School: no sign of use, but only 2 of the 7 days needed could be judged
+
+      March 2027
+                1  2  3  4  5  6  7  8
+        Ferry   X  ?  ?  ?  X  X  X  ?
+        Nets    ?  ?  ?  ?  ?  .  .  ?
+        Mill    ?  ?  ?  ?  ?  .  .  ?
+        School  ?  ?  ?  ?  ?  .  .  ?
+
+      X opened    . no sign of use    ? unknown
+
+      """
+    command = "report --surveys log"
+    expect run_command(command) == CommandResult { stdout: expected }
+    expect evidence_in("{command} --from 2027-03-05")
+      == [every_read_line, unexamined_line("school.mp4", "2027-03-04")]
+    expect evidence_in("{command} --from 2027-03-06") == [every_read_line]
+    expect not run_command("{command} --csv").stdout.contains(".mp4")
+  })
+}
+
+test "the report names five paths, and counts the rest" with scenarios {
+  (count, rest) = each((5, ""), (6, "1 more path"), (7, "2 more paths"))
+  with_kiosk(() => {
+    paths: List<Text> = "abcdefg"[..count].char_list().map(letter => "mill/{letter}.jpg")
+    listed = paths.reversed().map(path => " - {path}\n").join("")
+    var kiosk = Kiosk("- home\n- gone\nMill\n{listed}", :every_read)
+    _ = kiosk.files.swap_remove("gone")
+    save(kiosk.survey(on(1, 5m)))
+    save(kiosk.survey_denied(on(2, 5m), paths.reversed()))
+
+    var expected: List<Text> = [every_read_line]
+    for path in paths[..5] { expected.push(unexamined_line(path, "2027-03-02")) }
+    if not rest.is_empty() { expected.push("{rest} couldn't be examined.") }
+    expect evidence_in("report --surveys log") == expected
+  })
+}
+
 test "a report with nothing to go on is refused" with scenarios {
   with_kiosk(() => {
     write_file("log/notes.txt", "")

@@ -79,6 +79,15 @@ pub fn rows(history: History, days: [Date], quiet_days: QuietDays) -> List<Row> 
   history.stories_during(days).map(trail => row_for(history, trail, days, quiet_days))
 }
 
+// Returns the paths that left any of these days unjudged, in byte order. Each has the day of the
+// latest survey by which it did so.
+pub fn unexamined_paths(history: History, days: [Date]) -> List<(Text, Date)> {
+  history.blanks.paths_during(days)
+    .entry_list()
+    .map(entry => (entry.key, entry.value))
+    .sorted_by(((path, _)) => path[..])
+}
+
 // Returns the days from the first survey to the last that are within these limits.
 pub fn period(history: History, from: Date?, to: Date?) -> List<Date> {
   history.first_day.through(history.last_day)

@@ -7,6 +7,8 @@ import ./history { History }
 import ./mounts
 import ./report { QuietDays, Row, Standing }
 
+const most_paths_named = 5
+
 table heading_for(standing: Standing) -> Str {
   :opened    => "Opened"
   :neglected => "Seem neglected"
@@ -22,6 +24,19 @@ table mark_for(verdict: Verdict) -> Str {
 fn section(heading: Str, lines: [Text]) -> Text {
   if lines.is_empty() { return "" }
   "\n{heading}\n" + lines.map(line => "  {line}\n").join("")
+}
+
+fn unexamined_lines(paths: [(Text, Date)]) -> List<Text> {
+  var lines = paths.first_items(most_paths_named).map(((path, day)) => {
+    "{path} couldn't be examined, most recently on {day}, so no story could be judged then."
+  })
+
+  more = paths.size - lines.size
+  if more > 0 {
+    lines.push("{more.with_noun("more path")} couldn't be examined.")
+  }
+
+  lines
 }
 
 fn evidence_lines(history: History, days: [Date]) -> List<Text> {
@@ -41,7 +56,7 @@ fn evidence_lines(history: History, days: [Date]) -> List<Text> {
     )
   }
 
-  lines
+  lines + unexamined_lines(report.unexamined_paths(history, days))
 }
 
 fn why_unjudged(verdicts: [Verdict], quiet_days: QuietDays) -> Text {
