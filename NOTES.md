@@ -1,7 +1,11 @@
 # Notes
 
 ## Open questions
-None.
+1. Should the report name a denied path or a folder for a day outside its survey's reach, if it only
+   helped to make that day look swept? Such a survey can't say which stories a run left alone, so
+   three visits at 23:30 can pass for a sweep if the survey at 00:05 *two* nights later is denied a
+   path. Today that day is explained as a sweep, and the path is named only if the period includes
+   a day in its reach. Rule 8 is taken to be about the days that the path blanks by itself.
 
 ## Rules that must always hold
 1. Media files are never opened, not even to learn that one is empty, and never changed.

@@ -91,7 +91,8 @@ counts as left alone, and can make a full backup pass for visitors.
 
 A listed path that's denied or is a folder could lead to any story's file, so no story is judged on
 either side of the survey that noted it. The report's Evidence ends with the first five such paths,
-and counts the rest. A path that's just missing gets no line.
+and counts the rest. A path that's just missing gets no line. Nor does one that only made a nearby
+day look swept, by hiding what visitors left alone.
 
     school.mp4 couldn't be examined, most recently on 2027-03-04, so no story could be judged then.
 
@@ -127,6 +128,10 @@ and inode, and noted no path that was denied or was a folder.
   signs are only tested.
 - **Unknown days never count.** A story seems neglected exactly when no day in the period shows it
   opened, and enough show no sign of use. Each story in the latest menu has a row.
+- **No path that blanks a day is left out.** Wherever two surveys in a row span part of a day of the
+  period, each path that either noted as denied or as a folder is in the list that the Evidence is
+  written from. This claim is on `unexamined_paths`. That no other path is listed, their order and
+  dates, and naming five and counting the rest are only tested.
 
 Calling every day unknown would satisfy those proofs. That days do get judged is only tested, and so
 are reading the menu and the mount options, taking and loading surveys, and printing the rows.
@@ -148,7 +153,8 @@ A simulated kiosk checks the verdicts against its true visits. It has changes to
 time, a decoy, a link that's pointed elsewhere or denied, missing and replaced files, chmods,
 remounts, menu edits, and slow surveys and backups that overlap visits and each other. Its backups
 read every file, and take up to an hour. A day may wrongly show as opened there only if a file was
-copied in or changed behind a running backup.
+copied in or changed behind a running backup. Each day that the denied link costs has to name it,
+unless that day looks swept.
 
 Drawn menus check that listing an empty decoy changes nothing that a survey saves. Drawn ways of
 copying files in check that a visit to them is no sweep, and that a read of them all is one.

@@ -102,3 +102,13 @@ pub spec fn any_could_hide_visit(surveys: [Survey], story: Trail, at: Moment) ->
     could_hide_visit(surveys[next - 1], surveys[next], story, at)
   }
 }
+
+// Whether `at` is in the time that two surveys in a row span, and either couldn't identify `path`.
+pub spec fn blanks(earlier: Survey, later: Survey, path: Text, at: Moment) -> Bool {
+  earlier.started <= at <= later.finished
+    and (earlier.unidentified.has(path) or later.unidentified.has(path))
+}
+
+pub spec fn any_blanks(surveys: [Survey], path: Text, at: Moment) -> Bool {
+  any next in 1..surveys.size { blanks(surveys[next - 1], surveys[next], path, at) }
+}

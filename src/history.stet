@@ -67,6 +67,11 @@ pub type History {
       }
     }
   }
+  claim every path: Text {
+    every at: Moment {
+      if evidence.any_blanks(@surveys, path, at) { @blanks.has(path, day_of(at, @local)) }
+    }
+  }
 
 // Whether the day comes after that of the first survey, and before that of the last.
 pub spec fn History.is_surveyed(self, day: Date) -> Bool {
@@ -83,6 +88,12 @@ pub spec fn History.could_hide_visit(self, story: Trail, day: Date) -> Bool {
 
 pub spec fn History.has_own_read(self, story: Trail, day: Date) -> Bool {
   evidence.any_shows_read(@surveys, story, day, @local)
+}
+
+pub spec fn History.is_blanked_by(self, path: Text, day: Date) -> Bool {
+  any at: Moment {
+    day_of(at, @local) == day and evidence.any_blanks(@surveys, path, at)
+  }
 }
 
 // Whether any moment of a detected sweep falls on this day.
@@ -122,6 +133,12 @@ pub fn build<E>(count: Size, local: Zone, load: fn(Size) -> Survey fails E) -> H
         if evidence.any_could_hide_visit(surveys, story, at) {
           diaries.allows_visit(story, at, local)
         }
+      }
+    }
+
+    invariant every path: Text {
+      every at: Moment {
+        if evidence.any_blanks(surveys, path, at) { blanks.has(path, day_of(at, local)) }
       }
     }
 

@@ -1,7 +1,8 @@
 import time
 import ./findings { Span }
-import ./kiosk { Kiosk, on }
+import ./kiosk { Kiosk, numbered_outline, on }
 import ./mounts { Recording }
+import ./report
 import ./survey { FileState }
 
 const outline = "- home\nFerry\n - film\n - caption\nMill\n - wheel"
@@ -453,4 +454,48 @@ test "a link that surveys may not follow proves no visit to its target's story" 
     :point_link(:wheel),
     :visit(:nets),
   ])
+}
+
+fn World.after(setup: Setup, events: [Event]) -> World {
+  var world = World(setup)
+  for event in events { world.play(event) }
+  world.play(:next_day)
+  world
+}
+
+// This leaves out swept days, which the report explains as such. See the next test.
+test "a denied link is named for each day that it costs" (setup: Setup, events: List<Event>) {
+  denied = World.after(setup, events).history()
+  undenied = events.map(event => if event == :toggle_denied { Event.wait(0) } else { event })
+  allowed = World.after(setup, undenied).history()
+  for day in allowed.first_day.through(allowed.last_day) {
+    expect report.unexamined_paths(allowed, [day]) == []
+    is_lost = Story.all.any(story => {
+      denied.verdict([story.title], day) is :unknown(doubt)
+        and doubt != :sweep
+        and allowed.verdict([story.title], day) is not :unknown(_)
+    })
+
+    if is_lost {
+      expect report.unexamined_paths(denied, [day]).map(named => named.0) == ["link"]
+    }
+  }
+}
+
+// The second survey comes too soon to say what the visits left alone, and a denied path keeps the
+// third from saying which files are stories' own.
+test "a denied path can make a sweep of visits on a day outside its survey's reach" {
+  (is_denied, verdict) = each((false, Verdict.opened), (true, Verdict.unknown(:sweep)))
+  var kiosk = Kiosk(numbered_outline(10), :every_read)
+  var surveys: List<Survey> = [kiosk.survey(on(1, 5m))]
+  kiosk.read_first(3, on(1, 23h + 30m), 1m)
+  for day in 2..=3 { surveys.push(kiosk.survey(on(day, 5m))) }
+  if is_denied {
+    surveys[2].sightings[9].state = none
+    surveys[2].unidentified = ["9"]
+  }
+
+  history = build(surveys.size, Zone.new_utc(), position => surveys[position])
+  expect history.verdict(["S0"], time.date(on(1))) == verdict
+  expect report.unexamined_paths(history, [time.date(on(1))]) == []
 }

@@ -82,6 +82,15 @@ pub fn rows(history: History, days: [Date], quiet_days: QuietDays) -> List<Row> 
 // Returns the paths that left any of these days unjudged, in byte order. Each has the day of the
 // latest survey by which it did so.
 pub fn unexamined_paths(history: History, days: [Date]) -> List<(Text, Date)> {
+  // No path is left out that a survey on either side of any moment of these days couldn't identify.
+  claim every path: Text {
+    every day in days {
+      if history.is_blanked_by(path, day) {
+        any listed in result { listed.0 == path }
+      }
+    }
+  }
+
   history.blanks.paths_during(days)
     .entry_list()
     .map(entry => (entry.key, entry.value))
