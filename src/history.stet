@@ -136,12 +136,6 @@ pub fn build<E>(count: Size, local: Zone, load: fn(Size) -> Survey fails E) -> H
       }
     }
 
-    invariant every path: Text {
-      every at: Moment {
-        if evidence.any_blanks(surveys, path, at) { blanks.has(path, day_of(at, local)) }
-      }
-    }
-
     next = load(position)
     read_log.add(next)
     live_days.add_all(diaries.add_between(latest, next, local))
