@@ -161,5 +161,5 @@ copying files in check that a visit to them is no sweep, and that a read of them
 
 Scripts check on the real kernel that surveys raise no open or access event on a media file, even if
 it's an empty decoy or is given as the menu, that links are recognized, and that real reads and a
-real `tar` are told apart. A report on three years of 5,000 files took 6 seconds and 455 MB, from
+real `tar` are told apart. A report on three years of 5,000 files took 6 seconds and 490 MB, from
 1.1 GB of surveys.
