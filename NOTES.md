@@ -1,24 +1,26 @@
 # Notes
 
 ## Open questions
-1. Should the report name a denied path or a folder for a day outside its survey's reach, if it only
-   helped to make that day look swept? Such a survey can't say which stories a run left alone, so
-   three visits at 23:30 can pass for a sweep if the survey at 00:05 *two* nights later is denied a
-   path. Today that day is explained as a sweep, and the path is named only if the period includes
-   a day in its reach. Rule 8 is taken to be about the days that the path blanks by itself.
+1. Is a day closed if the clocks skip all of its hours, as with `Sun 02:00-03:00` when summer time
+   starts? It has no open moment, so it would be quiet for every story. Today it's taken for closed,
+   by rule 10, and isn't counted among the open days.
 
 ## Rules that must always hold
 1. Media files are never opened, not even to learn that one is empty, and never changed.
 2. A file that several stories share never proves a visit to any one of them.
 3. A day with a detected sweep is unknown for every story.
 4. Results are never presented as visitor counts.
-5. A story is never called unopened on a day when the access times could have hidden a visit.
+5. A story is never called unopened on a day when the access times could have hidden a visit. With
+   `--hours`, that means a visit during opening hours, even when the clocks change.
 6. A story that's known to have been opened is never called neglected, and unknown days never count
    against a story.
 7. A saved survey is never lost or altered, even by a crash or a second run.
 8. Whenever a denied path or a folder leaves a day of the period unjudged, the report that curators
-   read names or counts that path.
+   read names or counts that path. It needn't for a day that the path only helped to look swept.
 9. Listing an empty decoy never hides a sweep that would be caught with no decoy listed.
+10. A read while the museum is closed never proves a visit, and a closed day never counts against a
+    story.
+11. Giving hours never hides a sweep, or shows an opening that isn't shown without them.
 
 ## Other rules
 - The menu is an indented outline. A kiosk's own format has to be converted to that.
@@ -38,8 +40,10 @@
 - A file is also shared if a menu screen uses it, or if two stories reach it by different links.
 - A story is known by its titles from the home screen down, so renaming or moving it starts a new
   history. One that has left the menu is still listed for a period in which it was there.
-- A day out of the menu is unknown, unless clocks that go back past midnight split it in two and the
-  story was listed for one piece. No time zone does that today.
+- Without `--hours`, a day out of the menu is unknown, unless clocks that go back past midnight split
+  it in two and the story was listed for one piece. No time zone does that today.
+- With `--hours`, a day that a story was out of the menu for while open, and may have been in it for
+  while closed, is unknown because "its files or its place in the menu changed".
 - A story can be opened on the days of the first and last surveys, but can't be called unopened
   then.
 - A file proves nothing between two surveys if its inode or ctime changed, as after a chmod or a
@@ -73,3 +77,11 @@
 - A damaged survey stops a report, which names it. Old surveys are never deleted.
 - A survey with no `unidentified` list, from an older build, has its denied paths taken for missing.
 - The spreadsheet is UTF-8, and starts with a byte-order mark for Excel.
+- The hours file is UTF-8, and its words are written just as in `2027-03-01`, `Mon`, `09:00` and
+  `closed`. A comment needs a line of its own. A span may start where the one before it ends, and
+  `Mon-Mon` is one day.
+- An hours file gives a span if any line has one, even a line that decides no day.
+- The hours file is taken for media if it has the inode of a file in the latest survey, and that
+  file's device, ctime or access time, since device numbers can change at a restart. An empty one is
+  refused unopened too, since it could be an empty decoy.
+- A read on a swept day isn't set aside, since it would have proved no visit anyway.
