@@ -3,11 +3,13 @@ import time { Date }
 import zone { Zone }
 import ./findings { Span }
 
+const widest_offset = 8 * 24h  // A TZ rule can put the clocks just over a week from UTC.
+
 pub fn day_of(at: Moment, local: Zone) -> Date {
   // The other claims rely on this being the date that the museum's clocks show.
   claim if time.min_millis <= at.ms() <= time.max_millis { result == local.to_local(at).date }
 
-  time.date(at + 1s * local.offset_at(at).seconds)
+  time.date(clock_at(at, local))
 }
 
 // A day is listed twice if the clocks change on it.
@@ -18,26 +20,48 @@ pub fn days_of(span: Span, local: Zone) -> List<Date> {
   }
 
   // Dates run in order only between changes of the clocks, which may go back past midnight.
-  var days = List<Date>(), from = span.from
+  clock_during(span, local).flat_map(shown => time.date(shown.from).through(time.date(shown.to)))
+}
+
+// Returns what the museum's clocks show, as the moment at which UTC shows the same.
+pub fn clock_at(at: Moment, local: Zone) -> Moment { at + 1s * local.offset_at(at).seconds }
+
+// Returns all that the clocks show during the span, in a stretch for each side of a change.
+pub fn clock_during(span: Span, local: Zone) -> List<Span> {
+  claim every at: Moment {
+    if span.has(at) {
+      any stretch in result { stretch.has(clock_at(at, local)) }
+    }
+  }
+
+  var shown = List<Span>(), from = span.from
   while local.next_change(from) is some(change) and change <= span.to {
     invariant every at: Moment {
-      if span.from <= at < from { days.has(day_of(at, local)) }
+      if span.from <= at < from {
+        any stretch in shown { stretch.has(clock_at(at, local)) }
+      }
     }
 
-    days.append(days_at_one_offset(Span { from, to: change - 1us }, local))
+    shown.push(clock_at_one_offset(Span { from, to: change - 1us }, local))
     from = change
   }
 
-  days + days_at_one_offset(Span { from, to: span.to }, local)
+  shown.push(clock_at_one_offset(Span { from, to: span.to }, local))
+  shown
 }
 
-fn days_at_one_offset(span: Span, local: Zone) -> List<Date> {
+fn clock_at_one_offset(span: Span, local: Zone) -> Span {
   claim every at: Moment {
     if span.has(at) and local.offset_at(at) == local.offset_at(span.from) {
-      result.has(day_of(at, local))
+      result.has(clock_at(at, local))
     }
   }
 
   offset = 1s * local.offset_at(span.from).seconds
-  time.date(span.from + offset).through(time.date(span.to + offset))
+  Span { from: span.from + offset, to: span.to + offset }
+}
+
+// Returns a span that holds all of the day, in any time zone.
+pub fn around(day: Date) -> Span {
+  Span { from: day.start_of_day() - widest_offset, to: day.start_of_day() + 24h + widest_offset }
 }

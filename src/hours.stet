@@ -1,5 +1,8 @@
 // When the museum is open.
 import time { Date }
+import zone { Zone }
+import ./calendar { clock_at, clock_during, day_of, days_of }
+import ./findings { Span }
 
 pub type Weekday = Int where 1 <= it <= 7  // from Monday
 
@@ -15,3 +18,46 @@ pub data Rule { dates: Dates?, weekdays: Weekdays?, openings: List<Opening> }
 
 // If no hours are given, every moment counts as open.
 pub type Hours = always | given(List<Rule>)
+
+fn Weekdays.has(self, weekday: Int) -> Bool {
+  if @first <= @last { @first <= weekday <= @last } else { weekday >= @first or weekday <= @last }
+}
+
+fn Rule.covers(self, day: Date) -> Bool {
+  if @dates is some(dates) and not (dates.first <= day <= dates.last) { return false }
+  if @weekdays is some(weekdays) { weekdays.has(day.weekday()) } else { true }
+}
+
+fn openings_on(rules: [Rule], day: Date) -> [Opening] {
+  deciding = rules.find_last_where(rule => rule.covers(day)) else return []
+  rules[deciding].openings
+}
+
+// Whether the clock shows one of these times of `day` as it runs through `shown`.
+fn Opening.meets(self, day: Date, shown: Span) -> Bool {
+  midnight = day.start_of_day()
+  shown.from < midnight + @end and midnight + @start <= shown.to
+}
+
+fn any_opening_meets(rules: [Rule], day: Date, shown: [Span]) -> Bool {
+  openings_on(rules, day).any(opening => shown.any(stretch => opening.meets(day, stretch)))
+}
+
+pub fn Hours.is_open_at(self, at: Moment, local: Zone) -> Bool {
+  :given(rules) = self else return true
+  shown = clock_at(at, local)
+  any_opening_meets(rules, day_of(at, local), [Span { from: shown, to: shown }])
+}
+
+// Returns the days that have an open moment in the span.
+pub fn Hours.open_days_of(self, span: Span, local: Zone) -> List<Date> {
+  :given(rules) = self else return days_of(span, local)
+  shown = clock_during(span, local)
+  days_of(span, local).filter(day => any_opening_meets(rules, day, shown))
+}
+
+// A day is also closed if the clocks skip all of its hours.
+pub fn Hours.is_closed_on(self, day: Date, local: Zone) -> Bool {
+  :given(rules) = self else return false
+  not any_opening_meets(rules, day, clock_during(calendar.around(day), local))
+}
