@@ -1,4 +1,4 @@
-import ./findings { Doubt }
+import ./findings { BlindSpot, Doubt }
 import ./kiosk { Kiosk, on }
 
 const outline = "Ferry\n - film\nMill\n - map"
@@ -55,7 +55,9 @@ test "a story with no file of its own leaves a doubt when it leaves the menu" {
 test "a read while either survey was running proves no visit, and rules none out" {
   var kiosk = Kiosk("Ferry\n - film")
   earlier = Survey { ..kiosk.survey(on(1)), finished: on(1, 2m) }
-  kiosk.read("film", each(on(1, 1m), on(2) - 1m))
+  at = each(on(1, 1m), on(2) - 1m)
+  kiosk.read("film", at)
   later = Survey { ..kiosk.survey(on(2)), started: on(2) - 2m }
-  expect between(earlier, later).map(clue => clue.finding) == [blind(:hidden)]
+  spot = BlindSpot { span: Span { from: on(1), to: on(2) }, doubt: :hidden, hidden_by: at }
+  expect between(earlier, later).map(clue => clue.finding) == [Finding { blind: spot }]
 }

@@ -9,6 +9,7 @@ fn cells_for(verdict: Verdict) -> List<Text> {
     :opened => ["opened", ""]
     :unopened => ["no sign of use", ""]
     :unknown(doubt) => ["unknown", doubt.reason]
+    :closed => ["closed", ""]
   }
 }
 

@@ -4,12 +4,13 @@ import zone { Zone }
 import ./calendar { day_of, days_of }
 import ./clues { Clue }
 import ./evidence
-import ./findings { Doubt, Finding, Span }
+import ./findings { BlindSpot, Doubt, Finding, Span }
+import ./hours { Hours }
 import ./menu { Trail }
 import ./survey { Survey }
 
 // A verdict holds no number, because an access time can't say how often a file was read.
-pub type Verdict = opened | unopened | unknown(Doubt)
+pub type Verdict = opened | unopened | unknown(Doubt) | closed
 
 // One file's read shows that its story was opened, but it takes all of them to show that it wasn't.
 pub fn combine(a: Verdict, b: Verdict) -> Verdict {
@@ -18,6 +19,7 @@ pub fn combine(a: Verdict, b: Verdict) -> Verdict {
 
   match (a, b) {
     (:opened, _) | (_, :opened) => :opened
+    (:closed, _) | (_, :closed) => :closed
     (:unknown(first), :unknown(second)) => if Int(first) <= Int(second) { a } else { b }
     (:unopened, _) => b
     (_, :unopened) => a
@@ -58,25 +60,35 @@ fn Diary.note(edit self, days: [Date], verdict: Verdict) {
   }
 }
 
-spec fn is_read_on(finding: Finding, day: Date, local: Zone) -> Bool {
-  finding.read_at is some(at) and day_of(at, local) == day
+spec fn is_read_on(finding: Finding, day: Date, hours: Hours, local: Zone) -> Bool {
+  finding.read_at is some(at) and day_of(at, local) == day and hours.is_open_at(at, local)
 }
 
-fn Diary.add(edit self, finding: Finding, surveyed: [Date], local: Zone) {
+fn doubt_from(spot: BlindSpot, hours: Hours, local: Zone) -> Doubt {
+  if spot.hidden_by is some(at) and not hours.is_open_at(at, local) { return :outside_hours }
+  spot.doubt
+}
+
+fn Diary.add(edit self, finding: Finding, surveyed: [Date], hours: Hours, local: Zone) {
   claim every day: Date {
-    @is_opened(day) == ((old self).is_opened(day) or is_read_on(finding, day, local))
+    @is_opened(day) == ((old self).is_opened(day) or is_read_on(finding, day, hours, local))
   }
 
   claim every at: Moment {
     if (old self).allows_visit(day_of(at, local))
-        or (finding.blind is some(spot) and spot.span.has(at)) {
+        or (finding.blind is some(spot) and spot.span.has(at) and hours.is_open_at(at, local)) {
       @allows_visit(day_of(at, local))
     }
   }
 
   @note(surveyed, :unopened)
-  if finding.blind is some(spot) { @note(days_of(spot.span, local), :unknown(spot.doubt)) }
-  if finding.read_at is some(at) { @note([day_of(at, local)], :opened) }
+  if finding.blind is some(spot) {
+    @note(hours.open_days_of(spot.span, local), :unknown(doubt_from(spot, hours, local)))
+  }
+
+  if finding.read_at is some(at) and hours.is_open_at(at, local) {
+    @note([day_of(at, local)], :opened)
+  }
 }
 
 pub type Diaries { by_story: Map<Trail, Diary> = Map() }
@@ -91,35 +103,42 @@ pub spec fn Diaries.allows_visit(self, story: Trail, at: Moment, local: Zone) ->
   @by_story.get(story) is some(diary) and diary.allows_visit(day_of(at, local))
 }
 
-fn Diaries.add(edit self, clue: Clue, surveyed: [Date], local: Zone) {
+fn Diaries.add(edit self, clue: Clue, surveyed: [Date], hours: Hours, local: Zone) {
   claim every story: Trail {
     every day: Date {
       @is_opened(story, day)
         == ((old self).is_opened(story, day)
-          or (clue.role == :story(story) and is_read_on(clue.finding, day, local)))
+          or (clue.role == :story(story) and is_read_on(clue.finding, day, hours, local)))
     }
   }
 
   claim every story: Trail {
     every at: Moment {
-      if (old self).allows_visit(story, at, local) or clue.is_blind_to(story, at) {
+      if (old self).allows_visit(story, at, local)
+          or (clue.is_blind_to(story, at) and hours.is_open_at(at, local)) {
         @allows_visit(story, at, local)
       }
     }
   }
 
   if clue.role is :story(trail) {
-    @by_story.get_or_insert(trail, Diary {}).add(clue.finding, surveyed, local)
+    @by_story.get_or_insert(trail, Diary {}).add(clue.finding, surveyed, hours, local)
   }
 }
 
-// Returns the days with a read of any file.
-pub fn Diaries.add_between(edit self, earlier: Survey, later: Survey, local: Zone) -> Set<Date> {
+// Returns the days with a read of any file, at any hour.
+pub fn Diaries.add_between(
+  edit self,
+  earlier: Survey,
+  later: Survey,
+  hours: Hours,
+  local: Zone,
+) -> Set<Date> {
   claim every story: Trail {
     every day: Date {
       if @is_opened(story, day) {
         (old self).is_opened(story, day)
-          or evidence.shows_read_on(earlier, later, story, day, local)
+          or evidence.shows_read_on(earlier, later, story, day, hours, local)
       }
     }
   }
@@ -127,7 +146,8 @@ pub fn Diaries.add_between(edit self, earlier: Survey, later: Survey, local: Zon
   claim every story: Trail {
     every at: Moment {
       if (old self).allows_visit(story, at, local)
-          or evidence.could_hide_visit(earlier, later, story, at) {
+          or (evidence.could_hide_visit(earlier, later, story, at)
+            and hours.is_open_at(at, local)) {
         @allows_visit(story, at, local)
       }
     }
@@ -140,14 +160,14 @@ pub fn Diaries.add_between(edit self, earlier: Survey, later: Survey, local: Zon
     invariant every story: Trail {
       every at: Moment {
         if (old self).allows_visit(story, at, local)
-            or clues.any_is_blind(found[..done], story, at) {
+            or (clues.any_is_blind(found[..done], story, at) and hours.is_open_at(at, local)) {
           @allows_visit(story, at, local)
         }
       }
     }
 
     if clue.finding.read_at is some(at) { live_days.add(day_of(at, local)) }
-    @add(clue, surveyed, local)
+    @add(clue, surveyed, hours, local)
   }
 
   live_days

@@ -1,9 +1,11 @@
 // What the surveys have to show before a verdict may be given. The claims are stated in these
-// terms, which read the surveys directly, and share only `day_of` with the code that they judge.
+// terms, which read the surveys directly, and share only `day_of` and `is_open_at` with the code
+// that they judge. Those two have claims of their own.
 import time { Date }
 import zone { Zone }
 import ./calendar { day_of }
 import ./findings { could_follow_read }
+import ./hours { Hours }
 import ./menu { Trail }
 import ./roles { is_own }
 import ./survey { Sighting, Survey }
@@ -43,16 +45,25 @@ pub spec fn shows_read_on(
   later: Survey,
   story: Trail,
   day: Date,
+  hours: Hours,
   local: Zone,
 ) -> Bool {
   any at: Moment {
-    day_of(at, local) == day and shows_read(earlier, later, story, at)
+    day_of(at, local) == day
+      and hours.is_open_at(at, local)
+      and shows_read(earlier, later, story, at)
   }
 }
 
-pub spec fn any_shows_read(surveys: [Survey], story: Trail, day: Date, local: Zone) -> Bool {
+pub spec fn any_shows_read(
+  surveys: [Survey],
+  story: Trail,
+  day: Date,
+  hours: Hours,
+  local: Zone,
+) -> Bool {
   any next in 1..surveys.size {
-    shows_read_on(surveys[next - 1], surveys[next], story, day, local)
+    shows_read_on(surveys[next - 1], surveys[next], story, day, hours, local)
   }
 }
 

@@ -16,12 +16,14 @@ pub table Doubt | reason: Str {
   unrecorded    | "the disk doesn't keep dependable access times"
   changed       | "its files or its place in the menu changed"
   wrong_time    | "an access time doesn't fit the clock"
+  outside_hours | "a read outside opening hours could hide a visit"
   hidden        | "a read on another day could hide a visit"
   still         | "no read at all is on record, so the kiosk may be off or its times frozen"
 }
 
-// A time in which a read could have left no trace.
-pub data BlindSpot { span: Span, doubt: Doubt }
+// A time in which a read could have left no trace. If that's because of another read,
+// `hidden_by` is its access time.
+pub data BlindSpot { span: Span, doubt: Doubt, hidden_by: Moment? = none }
 pub data Finding { read_at: Moment? = none, blind: BlindSpot? = none }
 
 pub fn Finding.blind_during(span: Span, doubt: Doubt) -> Finding {
@@ -78,5 +80,5 @@ pub fn compare(before: FileState, after: FileState, between: Span) -> Finding {
   if hidden_until < between.from { return Finding {} }
 
   span = Span { from: between.from, to: min(hidden_until, between.to) }
-  Finding { ..Finding.blind_during(span, :hidden), read_at }
+  Finding { read_at, blind: BlindSpot { span, doubt: :hidden, hidden_by: after.accessed } }
 }

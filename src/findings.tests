@@ -8,8 +8,8 @@ fn state(accessed: Moment, recording: Recording = :daily) -> FileState {
 
 fn between() -> Span { Span { from: on(10), to: on(13) } }
 
-fn hidden_until(to: Moment) -> BlindSpot {
-  BlindSpot { span: Span { from: on(10), to }, doubt: :hidden }
+fn hidden_until(to: Moment, by_read: Moment) -> BlindSpot {
+  BlindSpot { span: Span { from: on(10), to }, doubt: :hidden, hidden_by: by_read }
 }
 
 test "an old access time that hasn't moved rules out every read" {
@@ -19,11 +19,11 @@ test "an old access time that hasn't moved rules out every read" {
 
 test "a read hides earlier ones, and under relatime those in the next 24 hours" {
   expect compare(state(on(1), :every_read), state(on(11, 9h), :every_read), between())
-    == Finding { read_at: on(11, 9h), blind: hidden_until(on(11, 9h)) }
+    == Finding { read_at: on(11, 9h), blind: hidden_until(on(11, 9h), by_read: on(11, 9h)) }
   expect compare(state(on(1)), state(on(11, 9h)), between())
-    == Finding { read_at: on(11, 9h), blind: hidden_until(on(12, 9h)) }
+    == Finding { read_at: on(11, 9h), blind: hidden_until(on(12, 9h), by_read: on(11, 9h)) }
   expect compare(state(on(9, 15h)), state(on(9, 15h)), between())
-    == Finding { blind: hidden_until(on(10, 15h)) }
+    == Finding { blind: hidden_until(on(10, 15h), by_read: on(9, 15h)) }
 }
 
 test "frozen or date-only times show nothing, in either survey" {

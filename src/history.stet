@@ -5,6 +5,7 @@ import ./blanks { Blanks }
 import ./calendar { day_of, days_of }
 import ./diaries { Diaries, Verdict, combine }
 import ./evidence
+import ./hours { Hours }
 import ./menu { Trail }
 import ./survey { Survey }
 import ./sweeps { ReadLog, Sign, Sweep }
@@ -44,12 +45,13 @@ pub type History {
   pub readonly latest: Survey,
   pub readonly swept_days: Map<Date, Sign>,
   pub readonly blanks: Blanks,
+  pub readonly hours: Hours,
+  local: Zone,
   diaries: Diaries,
   live_days: Set<Date>,  // the days with a read of any file on record
 
   // What it was built from, for the claims to refer to.
   surveys: ProofOnly<List<Survey>>,
-  local: ProofOnly<Zone>,
   sweeps: ProofOnly<List<Sweep>>,
 }
   claim @surveys.first() is some(first) and @first_day == day_of(first.finished, @local)
@@ -57,12 +59,14 @@ pub type History {
   claim are_marked(@sweeps, @swept_days, @local)
   claim every story: Trail {
     every day: Date {
-      if @diaries.is_opened(story, day) { evidence.any_shows_read(@surveys, story, day, @local) }
+      if @diaries.is_opened(story, day) {
+        evidence.any_shows_read(@surveys, story, day, @hours, @local)
+      }
     }
   }
   claim every story: Trail {
     every at: Moment {
-      if evidence.any_could_hide_visit(@surveys, story, at) {
+      if evidence.any_could_hide_visit(@surveys, story, at) and @hours.is_open_at(at, @local) {
         @diaries.allows_visit(story, at, @local)
       }
     }
@@ -82,12 +86,14 @@ pub spec fn History.is_surveyed(self, day: Date) -> Bool {
 
 pub spec fn History.could_hide_visit(self, story: Trail, day: Date) -> Bool {
   any at: Moment {
-    day_of(at, @local) == day and evidence.any_could_hide_visit(@surveys, story, at)
+    day_of(at, @local) == day
+      and @hours.is_open_at(at, @local)
+      and evidence.any_could_hide_visit(@surveys, story, at)
   }
 }
 
 pub spec fn History.has_own_read(self, story: Trail, day: Date) -> Bool {
-  evidence.any_shows_read(@surveys, story, day, @local)
+  evidence.any_shows_read(@surveys, story, day, @hours, @local)
 }
 
 pub spec fn History.is_blanked_by(self, path: Text, day: Date) -> Bool {
@@ -104,10 +110,15 @@ pub spec fn History.has_sweep(self, day: Date) -> Bool {
 }
 
 // `load` gives the surveys by position, oldest first. Only two are held in memory at a time.
-pub fn build<E>(count: Size, local: Zone, load: fn(Size) -> Survey fails E) -> History {
+pub fn build<E>(
+  count: Size,
+  local: Zone,
+  load: fn(Size) -> Survey fails E,
+  hours: Hours = :always,
+) -> History {
   require count > 0
   claim if succeeds {
-    result.surveys.size == count and identical(result.local, local)
+    result.surveys.size == count and identical(result.local, local) and result.hours == hours
   }
 
   claim if succeeds {
@@ -124,13 +135,15 @@ pub fn build<E>(count: Size, local: Zone, load: fn(Size) -> Survey fails E) -> H
     invariant surveys.size == position and surveys[position - 1] == latest
     invariant every story: Trail {
       every day: Date {
-        if diaries.is_opened(story, day) { evidence.any_shows_read(surveys, story, day, local) }
+        if diaries.is_opened(story, day) {
+          evidence.any_shows_read(surveys, story, day, hours, local)
+        }
       }
     }
 
     invariant every story: Trail {
       every at: Moment {
-        if evidence.any_could_hide_visit(surveys, story, at) {
+        if evidence.any_could_hide_visit(surveys, story, at) and hours.is_open_at(at, local) {
           diaries.allows_visit(story, at, local)
         }
       }
@@ -138,7 +151,7 @@ pub fn build<E>(count: Size, local: Zone, load: fn(Size) -> Survey fails E) -> H
 
     next = load(position)
     read_log.add(next)
-    live_days.add_all(diaries.add_between(latest, next, local))
+    live_days.add_all(diaries.add_between(latest, next, hours, local))
     blanks.add_between(latest, next, local)
     spec surveys = surveys + [next]
     latest = next
@@ -152,15 +165,18 @@ pub fn build<E>(count: Size, local: Zone, load: fn(Size) -> Survey fails E) -> H
     latest,
     swept_days: days_swept_by(found, local),
     blanks,
+    hours,
+    local,
     diaries,
     live_days,
     surveys: proof_only(surveys),
-    local: proof_only(local),
     sweeps: proof_only(found),
   }
 }
 
 fn History.covers(self, day: Date) -> Bool { @first_day < day < @last_day }
+
+pub fn History.is_closed(self, day: Date) -> Bool { @hours.is_closed_on(day, @local) }
 
 // A day with no read of any file can't be told from one whose access times were frozen.
 pub fn History.is_still(self, day: Date) -> Bool { @covers(day) and not @live_days.has(day) }
@@ -172,6 +188,7 @@ pub fn History.verdict(self, story: Trail, day: Date) -> Verdict {
   claim if result == :unopened { @is_surveyed(day) and not @could_hide_visit(story, day) }
 
   if @swept_days.has(day) { return :unknown(:sweep) }
+  if @is_closed(day) { return :closed }
   noted = @diaries.get(story, day) else return :unknown(:not_surveyed)
   if noted == :opened { return :opened }
   if not @covers(day) { return :unknown(:not_surveyed) }

@@ -1,5 +1,6 @@
 import time
 import ./findings { Span }
+import ./hours_file
 import ./kiosk { Kiosk, numbered_outline, on }
 import ./mounts { Recording }
 import ./report
@@ -9,7 +10,13 @@ const outline = "- home\nFerry\n - film\n - caption\nMill\n - wheel"
 
 type Read = (Text, Moment)
 
-fn history_of(take kiosk: Kiosk, reads: [Read], surveys: [Moment], local: Zone) -> History {
+fn history_of(
+  take kiosk: Kiosk,
+  reads: [Read],
+  surveys: [Moment],
+  local: Zone,
+  hours: Hours = :always,
+) -> History {
   var taken = List<Survey>(), waiting = reads.sorted_by(read => read.1).reversed()
   for at in surveys {
     while waiting.last() is some((path, read_at)) and read_at <= at {
@@ -20,7 +27,7 @@ fn history_of(take kiosk: Kiosk, reads: [Read], surveys: [Moment], local: Zone) 
     taken.push(kiosk.survey(at))
   }
 
-  build(taken.size, local, position => taken[position])
+  build(taken.size, local, position => taken[position], hours)
 }
 
 // Returns Ferry's verdicts for days 1 to 5. The home screen is shown a little later each day, so
@@ -30,11 +37,17 @@ fn ferry_days(
   reads: [Read],
   survey_days: [Int] = [1, 2, 3, 4, 5],
   local: Zone = Zone.new_utc(),
+  hours: Hours = :always,
 ) -> List<Verdict> {
   var all_reads = copy reads
   for day in 1..=5 { all_reads.push(("home", on(day, 8h + 1m * day))) }
-  history =
-    history_of(Kiosk(outline, recording), all_reads, survey_days.map(day => on(day, 5m)), local)
+  history = history_of(
+    Kiosk(outline, recording),
+    all_reads,
+    survey_days.map(day => on(day, 5m)),
+    local,
+    hours,
+  )
   [1, 2, 3, 4, 5].map(day => history.verdict(["Ferry"], time.date(on(day))))
 }
 
@@ -85,6 +98,60 @@ test "a day with several sweeps is given the surest sign" {
   span = Span { from: on(1), to: on(1, 1h) }
   found = [Sign.blanket, :decoy, :burst].map(sign => Sweep { span, sign })
   expect days_swept_by(found, Zone.new_utc()).values() == [:decoy]
+}
+
+fn daytime() -> Hours { hours_file.parse("Mon-Sun 10:00-13:00 14:00-17:00") }
+
+test "only a read at an open moment proves a visit, and a later one may have overwritten it" {
+  (time_of_day, verdict) = each(
+    (10h - 1us, Verdict.unopened),
+    (10h, Verdict.opened),
+    (13h + 30m, Verdict.unknown(:outside_hours)),
+    (17h - 1us, Verdict.opened),
+    (17h, Verdict.unknown(:outside_hours)),
+  )
+  expect ferry_days(:every_read, [("film", on(3, time_of_day))], hours: daytime())
+    == [partial, :unopened, verdict, :unopened, partial]
+}
+
+test "under relatime, a read costs just the days that are open in the next 24 hours" {
+  outside: Verdict = :unknown(:outside_hours)
+  (time_of_day, expected) = each(
+    (3h, [outside, :unopened]),
+    (11h, [Verdict.opened, :unknown(:hidden)]),
+    (20h, [outside, outside]),
+  )
+  expect ferry_days(:daily, [("film", on(2, time_of_day))], hours: daytime())[1..3] == expected
+}
+
+test "a read outside opening hours ranks before a read on another day" {
+  reads: List<Read> = [("film", on(2, 11h)), ("caption", on(2, 20h))]
+  expect ferry_days(:daily, reads, hours: daytime())[1..3] == [:opened, :unknown(:outside_hours)]
+  expect combine(:unknown(:outside_hours), :unknown(:wrong_time)) == :unknown(:wrong_time)
+}
+
+test "a closed day is closed whatever was read, even at either end of the surveys" {
+  hours = hours_file.parse("Tue 10:00-17:00")
+  expect ferry_days(:every_read, [("film", on(3, 11h))], hours: hours)
+    == [:closed, :unopened, :closed, :closed, :closed]
+}
+
+test "a day can be quiet only if something was read on it, at any hour" {
+  (day, verdict) = each((2, Verdict.unopened), (1, Verdict.unknown(:still)))
+  reads: List<Read> = [("home", on(day, 3h))]
+  history = history_of(Kiosk(outline), reads, [on(1), on(2), on(3)], Zone.new_utc(), daytime())
+  expect history.verdict(["Ferry"], time.date(on(2))) == verdict
+}
+
+test "a doubt that's over before opening costs nothing" {
+  (cleared, verdict) = each((10h - 1us, Verdict.unopened), (10h, Verdict.unknown(:missing)))
+  var kiosk = Kiosk(outline)
+  var surveys: List<Survey> = [on(1), on(2), on(2, cleared)].map(at => kiosk.survey(at))
+  surveys[1].sightings[1].state = none
+  kiosk.read("home", on(2, 11h))
+  surveys.push(kiosk.survey(on(3)))
+  history = build(surveys.size, Zone.new_utc(), position => surveys[position], daytime())
+  expect history.verdict(["Ferry"], time.date(on(2))) == verdict
 }
 
 // The rest of this file plays out what really happens at a kiosk, and holds the verdicts to that.
@@ -322,6 +389,7 @@ fn expect_true_verdicts(setup: Setup, events: [Event]) {
         :opened => expect world.visits.has((story, day)) or world.days_of_disguised_backups.has(day)
         :unopened => expect not world.visits.has((story, day))
         :unknown(_) => {}
+        :closed => panic("no day is closed without hours")
       }
     }
   }

@@ -19,6 +19,7 @@ table mark_for(verdict: Verdict) -> Str {
   :opened     => "X"
   :unopened   => "."
   :unknown(_) => "?"
+  :closed     => "-"
 }
 
 fn section(heading: Str, lines: [Text]) -> Text {
