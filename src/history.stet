@@ -1,6 +1,7 @@
 // Turns a series of surveys into a verdict for each story on each day.
 import time { Date }
 import zone { Zone }
+import ./absences { Absences }
 import ./blanks { Blanks }
 import ./calendar { day_of, days_of }
 import ./diaries { Diaries, Verdict, combine }
@@ -48,6 +49,7 @@ pub type History {
   pub readonly hours: Hours,
   local: Zone,
   diaries: Diaries,
+  absences: Absences,
   live_days: Set<Date>,  // the days with a read of any file on record
 
   // What it was built from, for the claims to refer to.
@@ -127,7 +129,7 @@ pub fn build<E>(
 
   var latest = load(0), diaries = Diaries(), blanks = Blanks(), live_days = Set<Date>()
   first_day = day_of(latest.finished, local)
-  var read_log = ReadLog()
+  var absences = Absences(), read_log = ReadLog()
   read_log.add(latest)
   spec var surveys: List<Survey> = [latest]
 
@@ -153,6 +155,7 @@ pub fn build<E>(
     read_log.add(next)
     live_days.add_all(diaries.add_between(latest, next, hours, local))
     blanks.add_between(latest, next, local)
+    if hours is :given(_) { absences.add_between(latest, next, hours, local) }
     spec surveys = surveys + [next]
     latest = next
   }
@@ -168,6 +171,7 @@ pub fn build<E>(
     hours,
     local,
     diaries,
+    absences,
     live_days,
     surveys: proof_only(surveys),
     sweeps: proof_only(found),
@@ -192,6 +196,7 @@ pub fn History.verdict(self, story: Trail, day: Date) -> Verdict {
   noted = @diaries.get(story, day) else return :unknown(:not_surveyed)
   if noted == :opened { return :opened }
   if not @covers(day) { return :unknown(:not_surveyed) }
+  if @absences.has(story, day) { return combine(noted, :unknown(:changed)) }
   if @is_still(day) { combine(noted, :unknown(:still)) } else { noted }
 }
 

@@ -154,6 +154,37 @@ test "a doubt that's over before opening costs nothing" {
   expect history.verdict(["Ferry"], time.date(on(2))) == verdict
 }
 
+// Returns Mill's verdict for day 2. Each survey has its time, and whether Mill was in the menu.
+fn mill_day(surveys: [(Moment, Bool)]) -> Verdict {
+  var kiosk = Kiosk(outline, :every_read), taken = List<Survey>()
+  for (at, is_listed) in surveys {
+    kiosk.outline = if is_listed { outline } else { outline.trim_suffix("Mill\n - wheel") }
+    kiosk.read("home", at - 1h)
+    taken.push(kiosk.survey(at))
+  }
+
+  build(taken.size, Zone.new_utc(), position => taken[position], daytime())
+    .verdict(["Mill"], time.date(on(2)))
+}
+
+test "a day out of the menu while open isn't quiet, though the menu changed while closed" {
+  surveys: List<(Moment, Bool)> = each(
+    [(on(1, 5m), true), (on(2, 5m), false), (on(3, 5m), false)],
+    [(on(1, 23h), false), (on(2, 23h), false), (on(3, 23h), true)],
+    [(on(1), true), (on(2, 8h), false), (on(2, 18h), false), (on(3), true)],
+    [(on(1), false), (on(2, 13h), false), (on(2, 13h + 30m), true), (on(3), true)],
+  )
+  expect mill_day(surveys) == :unknown(:changed)
+}
+
+test "a day out of the menu only while closed can be quiet" {
+  surveys: List<(Moment, Bool)> = each(
+    [(on(1), false), (on(2, 1h), false), (on(2, 9h), true), (on(3), true)],
+    [(on(1), true), (on(2, 17h), true), (on(2, 20h), false), (on(3), false)],
+  )
+  expect mill_day(surveys) == :unopened
+}
+
 // The rest of this file plays out what really happens at a kiosk, and holds the verdicts to that.
 table Story | title: Str | files: Str {
   ferry     | "Ferry"    | "film map"
