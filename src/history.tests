@@ -262,7 +262,7 @@ type World {
   steps: List<(Moment, Step)> = [],  // what backups and surveys have yet to do
   underway: Survey? = none,
   surveys: List<Survey> = [],
-  visits: Set<(Story, Date)> = Set(),
+  visits: Map<(Story, Date), List<Moment>> = Map(),
   days_without_mill: Set<Date> = Set(),
   days_of_disguised_backups: Set<Date> = Set(),
 }
@@ -371,7 +371,7 @@ fn World.play(edit self, event: Event) {
     :visit(story) => if @is_listed(story) {
       @read("home")
       for name in @files_of(story) { @read(name) }
-      @visits.add((story, @place.date(@now)))
+      @visits.get_or_insert((story, @place.date(@now)), []).push(@now)
     }
     :wait(minutes) => @wait_until(@now + 1m * minutes)
     :wait_for_midnight(early) => @wait_until(@place.midnight_after(@now) - 1m * early)
@@ -403,8 +403,8 @@ fn World.play(edit self, event: Event) {
   @wait_until(@now)
 }
 
-fn World.history(self) -> History {
-  build(@surveys.size, @place.zone(), position => @surveys[position])
+fn World.history(self, hours: Hours = :always) -> History {
+  build(@surveys.size, @place.zone(), position => @surveys[position], hours)
 }
 
 fn expect_true_verdicts(setup: Setup, events: [Event]) {
@@ -597,4 +597,71 @@ test "a denied path can make a sweep of visits on a day outside its survey's rea
   history = build(surveys.size, Zone.new_utc(), position => surveys[position])
   expect history.verdict(["S0"], time.date(on(1))) == verdict
   expect report.unexamined_paths(history, [time.date(on(1))]) == []
+}
+
+type Hour = Int where 0 <= it <= 23
+type Weekday = Int where 1 <= it <= 7
+
+// The museum is open for each of these hours on the clock, on all but one day of the week.
+type Timetable { first: Hour, others: List<Hour>, day_off: Weekday }
+
+fn Timetable.has(self, hour: Int) -> Bool { hour == @first or @others.any(other => other == hour) }
+
+fn Timetable.is_open(self, clock: Moment) -> Bool {
+  time.date(clock).weekday() != @day_off and @has(time.time_of_day(clock).hour)
+}
+
+fn Timetable.hours(self) -> Hours {
+  var text = "Mon-Sun"
+  for hour in 0..24 {
+    if @has(hour) {
+      text.add(" {hour.zero_pad(2)}:00-{(hour + 1).zero_pad(2)}:00")
+    }
+  }
+
+  hours_file.parse("{text}\n{zone.format("%a", on(@day_off))} closed")
+}
+
+// Whether the museum was open on this day at a time between two surveys that don't both list Mill.
+fn World.was_open_without_mill(self, timetable: Timetable, day: Date) -> Bool {
+  for next in 1..@surveys.size {
+    (earlier, later) = (@surveys[next - 1], @surveys[next])
+    if earlier.stories.has(["Mill"]) and later.stories.has(["Mill"]) { continue }
+
+    var at = earlier.started
+    while at <= later.finished {
+      if @place.date(at) == day and timetable.is_open(@place.clock(at)) { return true }
+      at = at.round_down(30m) + 30m
+    }
+  }
+
+  false
+}
+
+test "with hours, no verdict contradicts what visitors did while the museum was open" (
+  setup: Setup,
+  timetable: Timetable,
+  events: List<Event>,
+) {
+  world = World.after(setup, events)
+  (plain, history) = (world.history(), world.history(timetable.hours()))
+  expect history.swept_days == plain.swept_days
+  for day in history.first_day.through(history.last_day) {
+    for story in Story.all {
+      (before, verdict) = (plain.verdict([story.title], day), history.verdict([story.title], day))
+      expect (verdict == :unknown(:sweep)) == (before == :unknown(:sweep))
+      if day.weekday() == timetable.day_off { expect verdict is :closed | :unknown(:sweep) }
+
+      was_visited = world.visits.get((story, day)) is some(times)
+        and times.any(at => timetable.is_open(world.place.clock(at)))
+      was_absent = story == :mill and world.was_open_without_mill(timetable, day)
+      if verdict == :unopened { expect not was_visited and not was_absent }
+      if verdict == :opened {
+        expect before == :opened and (was_visited or world.days_of_disguised_backups.has(day))
+      }
+
+      // Hours add no doubt to a day that was quiet, except to one that St John's split in two.
+      if before == :unopened and not was_absent { expect verdict is :unopened | :closed }
+    }
+  }
 }
