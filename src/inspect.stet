@@ -34,6 +34,27 @@ pub fn is_among_media(path: Path, media: Path) -> Bool {
   false
 }
 
+// Whether the survey saw the file that `path` leads to, under any name. A restart since then may
+// have renumbered its disk, so either of the file's times can stand in for the device.
+pub fn was_surveyed(path: Path, survey: Survey) -> Bool {
+  claim never uses files except [file_details.metadata]
+
+  file = file_details.metadata(path, follow: true) else return false
+  survey.sightings.any(seen => {
+    seen.state is some(state)
+      and state.id.inode == file.inode
+      and (state.id.device == file.device
+        or state.changed == file.changed.moment()
+        or state.accessed == file.accessed.moment())
+  })
+}
+
+pub fn is_empty_file(path: Path) -> Bool {
+  claim never uses files except [file_details.metadata]
+
+  file_details.metadata(path, follow: true) is some(file) and file.kind == :file and file.size == 0
+}
+
 fn id_of(file: unix.Metadata) -> FileId { FileId { device: file.device, inode: file.inode } }
 
 // Links are followed wherever they lead, as the kiosk would follow them.

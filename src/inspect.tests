@@ -163,3 +163,24 @@ test "a closed part of the media folder stops only a menu that has other names" 
   Fs.denied = []
   expect not is_among_media("menu.txt", "media")
 }
+
+test "a file that a survey saw is known by any of its names" {
+  for path in ["media/a.mp4", "hours.txt"] { Fs.files[path] = [1] }
+  (survey, _) = survey_of(["gone.mp4", "a.mp4"])
+  file_details.make_hard_link("media/a.mp4", "hard")
+  file_details.make_symlink("hard", "soft")
+  expect was_surveyed("media/a.mp4", survey)
+  expect was_surveyed("hard", survey) and was_surveyed("soft", survey)
+  expect not was_surveyed("hours.txt", survey) and not was_surveyed("gone.txt", survey)
+}
+
+test "an inode on another device is the same file only if one of its times is the same" {
+  Fs.files["media/a.mp4"] = [1]
+  var survey = survey_of(["a.mp4"]).0
+  edit state = survey.sightings[0].state else panic("the file is there")
+  (device, changed, accessed) = (each(0, 1), each(0s, 1s), each(0s, 1s))
+  state.id.device += device
+  state.changed += changed
+  state.accessed += accessed
+  expect was_surveyed("media/a.mp4", survey) == ((device, changed, accessed) != (1, 1s, 1s))
+}

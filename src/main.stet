@@ -7,16 +7,22 @@ import zone
 import ./archive
 import ./csv_report
 import ./history
+import ./hours { Hours }
+import ./hours_file { HoursError }
 import ./inspect
 import ./menu
 import ./mounts
 import ./report { QuietDays }
+import ./survey { Survey }
 import ./text_report
 
 // Files are reached only in these ways, and only `inspect` learns the media files' names.
 claim never uses files except [
   inspect.is_among_media,
+  inspect.is_empty_file,
   inspect.take_survey,
+  inspect.was_surveyed,
+  read_hours,
   read_menu,
   read_mounts,
   archive.list,
@@ -26,8 +32,10 @@ claim never uses files except [
   system.time_zone,
 ]
 
-// No command reads a menu that hasn't been checked.
+// No command reads a menu or a file of hours that hasn't been checked.
 claim before read_menu(path) { inspect.is_among_media(path, _) returned false }
+claim before read_hours(path) { inspect.was_surveyed(path, _) returned false }
+claim before read_hours(path) { inspect.is_empty_file(path) returned false }
 
 // Nothing is ever replaced or removed, whether it's a survey or a media file. The one write takes
 // only a name that's free.
@@ -46,6 +54,7 @@ data SurveyOptions {
 
 data ReportOptions {
   surveys: cli.File,          // the folder of surveys
+  hours: cli.File?,           // the museum's opening hours, in lines such as Tue-Sun 10:00-17:00
   from: Date?,                // the first day to show, such as 2027-03-01
   to: Date?,                  // the last day to show
   quiet_days: QuietDays = 7,  // a story seems neglected after N days with no sign of use
@@ -55,7 +64,7 @@ data ReportOptions {
 Command is cli.Cli
 
 ReportOptions is cli.Cli {
-  surveys as "--surveys DIR", from as "--from DATE", to as "--to DATE"
+  surveys as "--surveys DIR", hours as "--hours FILE", from as "--from DATE", to as "--to DATE"
 }
 
 SurveyOptions is cli.Cli {
@@ -66,6 +75,22 @@ fn read_menu(outline: Path) -> menu.Menu {
   claim never uses files except [io.read_text]
 
   menu.parse(io.read_text(outline))
+}
+
+fn read_hours(path: Path) -> Hours {
+  claim never uses files except [io.read_text]
+
+  hours_file.parse(io.read_text(path))
+}
+
+fn read_hours_unless_media(path: Path, latest: Survey) -> Hours {
+  if inspect.was_surveyed(path, latest) {
+    fail error.other("--hours names one of the media files, which are never opened")
+  }
+
+  // An empty file could be a decoy that the survey left out.
+  if inspect.is_empty_file(path) { fail HoursError.no_span }
+  read_hours(path)
 }
 
 fn read_mounts() -> List<mounts.Mount> { mounts.parse(io.read("/proc/self/mountinfo")) }
@@ -123,8 +148,19 @@ fn run_report(options: ReportOptions) -> u8 {
     fail error.other("a report needs at least two surveys to compare")
   }
 
+  opening_hours: Hours = if options.hours is some(file) {
+    read_hours_unless_media(file.path(), archive.load(folder, names[names.size - 1]))
+  } else {
+    :always
+  }
+
   local = zone.local(system.time_zone())
-  past = history.build(names.size, local, position => archive.load(folder, names[position]))
+  past = history.build(
+    names.size,
+    local,
+    position => archive.load(folder, names[position]),
+    opening_hours,
+  )
   days = report.period(past, options.from, options.to)
   if days.is_empty() {
     fail error.other("no day in that period was surveyed. Try {past.first_day} to {past.last_day}")

@@ -418,6 +418,83 @@ test "the report names five paths, and counts the rest" with scenarios {
   })
 }
 
+const hours_command = "report --surveys log --hours hours.txt"
+
+// Saves a survey just after each midnight from March 1 on, and makes these reads in between. Its
+// inodes aren't those of the simulated machine, which holds the hours.
+fn save_days(take kiosk: Kiosk, days: Int, reads: [(Text, Moment)]) {
+  for _, edit file in kiosk.files { file.id.inode += 1000 }
+  for day in 1..=days {
+    for (path, at) in reads.sorted_by(read => read.1) {
+      if on(day - 1) <= at < on(day) { kiosk.read(path, at) }
+    }
+
+    save(kiosk.survey(on(day, 5m)))
+  }
+}
+
+test "the spreadsheet judges each day by its opening hours" with scenarios {
+  with_kiosk(() => {
+    write_file("hours.txt", "Mon-Sun 10:00-13:00 14:00-17:00\n2027-03-04 closed\n")
+    save_days(Kiosk(four_stories, :every_read), 5, [
+      ("ferry.mp4", on(2, 10h - 1s)),
+      ("nets.mp4", on(2, 17h)),
+      ("mill.mp4", on(2, 14h)),
+      ("ferry.mp4", on(3, 10h)),
+      ("nets.mp4", on(3, 17h - 1s)),
+      ("school.mp4", on(3, 13h + 30m)),
+      ("mill.mp4", on(4, 11h)),
+    ])
+
+    outcome = run_command("{hours_command} --from 2027-03-02 --to 2027-03-04 --csv")
+    expect outcome.stdout.lines() == [
+      "story,day,finding (not a visitor count),why unknown",
+      "Ferry,2027-03-02,no sign of use,",
+      "Ferry,2027-03-03,opened,",
+      "Ferry,2027-03-04,closed,",
+      "Nets,2027-03-02,unknown,a read outside opening hours could hide a visit",
+      "Nets,2027-03-03,opened,",
+      "Nets,2027-03-04,closed,",
+      "Mill,2027-03-02,opened,",
+      "Mill,2027-03-03,no sign of use,",
+      "Mill,2027-03-04,closed,",
+      "School,2027-03-02,no sign of use,",
+      "School,2027-03-03,unknown,a read outside opening hours could hide a visit",
+      "School,2027-03-04,closed,",
+    ]
+  })
+}
+
+test "hours that are missing, have a bad line or give no span are refused" with scenarios {
+  with_kiosk(() => {
+    save_days(Kiosk(four_stories), 2, [("ferry.mp4", on(1, 11h))])
+    expect_refusal(hours_command, `"hours.txt": no such file or folder`)
+
+    write_file("hours.txt", "# Usual hours\nTue-Sun 10:00-17:00\n\nFri 19:00-01:00\n")
+    expect_refusal(hours_command, "line 4 of the hours has a span that doesn't end after it starts")
+    write_file("hours.txt", "Tue-Sun 10:00-17:00\nFri 10:00-17:00 16:00-21:00\n")
+    expect_refusal(hours_command, "line 2 of the hours has spans that overlap or are out of order")
+    for text in ["# Only the day off\nMon closed\n", ""] {
+      write_file("hours.txt", text)
+      expect_refusal(hours_command, "the hours give no span of time in which the museum is open")
+    }
+  })
+}
+
+test "a file that's media in the latest survey is refused as the hours" with scenarios {
+  with_kiosk(() => {
+    write_file("media/sign.txt", "Tue-Sun 10:00-17:00\n")
+    for listed in ["", "- sign.txt\n"] {
+      write_file("menu.txt", "{listed}{outline}")
+      expect run_command(survey_command).exit_code == 0
+      wait(24h)
+    }
+
+    make_hard_link("media/sign.txt", "hours.txt")
+    expect_refusal(hours_command, "--hours names one of the media files, which are never opened")
+  })
+}
+
 test "a report with nothing to go on is refused" with scenarios {
   with_kiosk(() => {
     write_file("log/notes.txt", "")

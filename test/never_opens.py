@@ -1,5 +1,5 @@
 #!/usr/bin/env python3
-"""Has the kernel watch the media folder during surveys, and when a film is given as the menu."""
+"""Has the kernel watch the media folder during surveys, and when a film is given as the menu or hours."""
 import ctypes
 import json
 import os
@@ -71,6 +71,13 @@ for menu in [film, "hard", "soft", "soft-to-hard"]:
     assert not has_events(film_watcher), f"--menu {menu} touched a media file"
     assert film.stat().st_atime == 1000
     assert refusal.returncode == 2 and "outside the media folder" in refusal.stderr, refusal
+
+for hours in [film, "media/link.mp4", "hard", "soft", "soft-to-hard", "media/decoy"]:
+    report = [os.environ["PROGRAM"], "report", "--surveys", "log", "--hours", hours]
+    refusal = subprocess.run(report, capture_output=True, text=True)
+    assert not has_events(film_watcher), f"--hours {hours} touched a media file"
+    assert refusal.returncode == 2 and not refusal.stdout, refusal
+    assert ("no span" if hours == "media/decoy" else "media files") in refusal.stderr, refusal
 
 assert not has_events(watcher)
 film.read_text()
