@@ -465,6 +465,111 @@ test "the spreadsheet judges each day by its opening hours" with scenarios {
   })
 }
 
+// Ferry is visited on each day but Monday. Nets is scanned at night, and Mill is read one evening.
+fn save_scanned_days() {
+  write_file("hours.txt", "Tue-Sun 10:00-17:00\n")
+  var reads: List<(Text, Moment)> = [
+    ("nets.mp4", on(2, 3h)),
+    ("mill.mp4", on(4, 20h)),
+    ("nets.mp4", on(9, 3h)),
+  ]
+  for day in 2..=12 {
+    if day == 8 { continue }
+    for path in ["home.jpg", "ferry.mp4"] { reads.push((path, on(day, 11h + 1m * day))) }
+  }
+
+  save_days(Kiosk(four_stories), 13, reads)
+}
+
+test "nothing can be judged in a period that's all closed" with scenarios {
+  with_kiosk(() => {
+    save_scanned_days()
+    expected = """
+      Kiosk stories, 2027-03-08 to 2027-03-08
+      These are days on which a story's files were read. They aren't visitor counts.
+
+      Evidence
+        At the latest survey, access times were updated only daily (relatime).
+
+      Can't be judged
+        Ferry: the museum was closed
+        Nets: the museum was closed
+        Mill: the museum was closed
+        School: the museum was closed
+
+      March 2027
+                8
+        Ferry   -
+        Nets    -
+        Mill    -
+        School  -
+
+      X opened    . no sign of use    ? unknown    - closed
+
+      """
+    expect run_command("{hours_command} --from 2027-03-08 --to 2027-03-08")
+      == CommandResult { stdout: expected }
+  })
+}
+
+test "only open days count toward neglect" with scenarios {
+  with_kiosk(() => {
+    save_scanned_days()
+    command = "{hours_command} --from 2027-03-07 --to 2027-03-08 --quiet-days"
+    expect run_command("{command} 1").stdout
+      .contains("School: no sign of use on any day that could be judged (1 of 1 open day)\n")
+    expect run_command("{command} 2").stdout
+      .contains("School: no sign of use, but only 1 of the 2 days needed could be judged\n")
+  })
+}
+
+test "hours hide no sweep, even on a closed day, and no unexamined path" with scenarios {
+  with_kiosk(() => {
+    write_file("hours.txt", "Tue-Sun 10:00-17:00\n")
+    var kiosk = Kiosk("! decoy.jpg\n{four_stories}", :every_read)
+    for day in 1..=9 {
+      save(kiosk.survey_denied(on(day, 5m), if day == 5 { ["school.mp4"] } else { [] }))
+      if day is 2 | 8 {
+        for path in kiosk.files.keys() { kiosk.read(path, on(day, 2h)) }
+      }
+
+      if day is 2..=7 {
+        for path in ["home.jpg", "ferry.mp4"] { kiosk.read(path, on(day, 11h)) }
+      }
+    }
+
+    expected = """
+      Kiosk stories, 2027-03-01 to 2027-03-09
+      These are days on which a story's files were read. They aren't visitor counts.
+
+      Evidence
+        At the latest survey, access times were updated at every read.
+        2027-03-02 looks swept by a backup or a scan: a decoy was read.
+        2027-03-08 looks swept by a backup or a scan: a decoy was read.
+        school.mp4 couldn't be examined, most recently on 2027-03-05, so no story could be judged then.
+
+      Opened
+        Ferry: most recently on 2027-03-07
+
+      Can't be judged
+        Nets: no sign of use, but only 3 of the 7 days needed could be judged
+        Mill: no sign of use, but only 3 of the 7 days needed could be judged
+        School: no sign of use, but only 3 of the 7 days needed could be judged
+
+      March 2027
+                1  2  3  4  5  6  7  8  9
+        Ferry   -  ?  X  ?  ?  X  X  ?  ?
+        Nets    -  ?  .  ?  ?  .  .  ?  ?
+        Mill    -  ?  .  ?  ?  .  .  ?  ?
+        School  -  ?  .  ?  ?  .  .  ?  ?
+
+      X opened    . no sign of use    ? unknown    - closed
+
+      """
+    expect run_command(hours_command) == CommandResult { stdout: expected }
+  })
+}
+
 test "hours that are missing, have a bad line or give no span are refused" with scenarios {
   with_kiosk(() => {
     save_days(Kiosk(four_stories), 2, [("ferry.mp4", on(1, 11h))])

@@ -49,7 +49,10 @@ fn evidence_lines(history: History, days: [Date]) -> List<Text> {
     }
   }
 
-  still = days.count(day => history.is_still(day) and not history.swept_days.has(day))
+  still = days.count(day => {
+    history.is_still(day) and not history.swept_days.has(day) and not history.is_closed(day)
+  })
+
   if still > 0 {
     lines.push(
       "No read at all is on record for {still.with_noun("day", "days")}. "
@@ -61,6 +64,8 @@ fn evidence_lines(history: History, days: [Date]) -> List<Text> {
 }
 
 fn why_unjudged(verdicts: [Verdict], quiet_days: QuietDays) -> Text {
+  if verdicts.all(verdict => verdict == :closed) { return "the museum was closed" }
+
   judged = verdicts.count(verdict => verdict == :unopened)
   if judged > 0 {
     return "no sign of use, but only {judged} of the {quiet_days} days needed could be judged"
@@ -73,7 +78,14 @@ fn why_unjudged(verdicts: [Verdict], quiet_days: QuietDays) -> Text {
   (commonest else Doubt.not_surveyed).reason
 }
 
-fn explain(row: Row, days: [Date], quiet_days: QuietDays) -> Text {
+// What a neglected story's quiet days are counted out of.
+fn period_size(history: History, days: [Date]) -> Text {
+  if history.hours == :always { return "{days.size}" }
+  open = days.count(day => not history.is_closed(day))
+  if open == 1 { "1 open day" } else { "{open} open days" }
+}
+
+fn explain(row: Row, days: [Date], out_of: Str, quiet_days: QuietDays) -> Text {
   match row.standing {
     :opened => {
       last = row.verdicts.find_last_where(verdict => verdict == :opened)
@@ -82,7 +94,7 @@ fn explain(row: Row, days: [Date], quiet_days: QuietDays) -> Text {
     }
     :neglected => {
       judged = row.verdicts.count(verdict => verdict == :unopened)
-      "no sign of use on any day that could be judged ({judged} of {days.size})"
+      "no sign of use on any day that could be judged ({judged} of {out_of})"
     }
     :unjudged => why_unjudged(row.verdicts, quiet_days)
   }
@@ -131,7 +143,12 @@ fn calendars(rows: [Row], days: [Date]) -> Text {
     first += month.size
   }
 
-  text + "\nX opened    . no sign of use    ? unknown\n"
+  text
+}
+
+fn legend(history: History) -> Text {
+  closed = if history.hours == :always { "" } else { "    - closed" }
+  "\nX opened    . no sign of use    ? unknown{closed}\n"
 }
 
 pub fn render(history: History, days: [Date], quiet_days: QuietDays) -> Text {
@@ -142,14 +159,15 @@ pub fn render(history: History, days: [Date], quiet_days: QuietDays) -> Text {
   text.add("These are days on which a story's files were read. They aren't visitor counts.\n")
   text.add(section("Evidence", evidence_lines(history, days)))
 
+  out_of = period_size(history, days)
   for standing in Standing.all {
     lines = rows.filter(row => row.standing == standing).map(row => {
       note = if row.is_in_menu { "" } else { " (no longer in the menu)" }
-      "{row.name()}{note}: {explain(row, days, quiet_days)}"
+      "{row.name()}{note}: {explain(row, days, out_of, quiet_days)}"
     })
 
     text.add(section(heading_for(standing), lines))
   }
 
-  text + calendars(rows, days)
+  text + calendars(rows, days) + legend(history)
 }
