@@ -26,7 +26,7 @@ pub fn combine(a: Verdict, b: Verdict) -> Verdict {
   }
 }
 
-type Diary { days: Map<Date, Verdict> = Map() }
+type Diary { days: Map<Date, Verdict> = Map(), read_while_closed: Set<Date> = Set() }
 
 spec fn Diary.is_opened(self, day: Date) -> Bool { @days.get(day) == :opened }
 
@@ -86,8 +86,9 @@ fn Diary.add(edit self, finding: Finding, surveyed: [Date], hours: Hours, local:
     @note(hours.open_days_of(spot.span, local), :unknown(doubt_from(spot, hours, local)))
   }
 
-  if finding.read_at is some(at) and hours.is_open_at(at, local) {
-    @note([day_of(at, local)], :opened)
+  if finding.read_at is some(at) {
+    day = day_of(at, local)
+    if hours.is_open_at(at, local) { @note([day], :opened) } else { @read_while_closed.add(day) }
   }
 }
 
@@ -175,6 +176,11 @@ pub fn Diaries.add_between(
 
 pub fn Diaries.get(self, story: Trail, day: Date) -> Verdict? {
   @by_story.get(story)?.days.get(day)
+}
+
+pub fn Diaries.days_read_while_closed(self, story: Trail, days: [Date]) -> List<Date> {
+  diary = @by_story.get(story) else return []
+  days.filter(day => diary.read_while_closed.has(day))
 }
 
 pub fn Diaries.stories_during(self, days: [Date]) -> List<Trail> {

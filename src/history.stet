@@ -200,6 +200,11 @@ pub fn History.verdict(self, story: Trail, day: Date) -> Verdict {
   if @is_still(day) { combine(noted, :unknown(:still)) } else { noted }
 }
 
+// Returns those of the days with a read that would have opened the story, but for the hours.
+pub fn History.days_set_aside(self, story: Trail, days: [Date]) -> List<Date> {
+  @diaries.days_read_while_closed(story, days).filter(day => not @swept_days.has(day))
+}
+
 // Returns the stories in the latest menu, and then any others that were in it on one of these days.
 pub fn History.stories_during(self, days: [Date]) -> List<Trail> {
   Set.of(@latest.stories + @diaries.stories_during(days)).keys()

@@ -660,6 +660,10 @@ test "with hours, no verdict contradicts what visitors did while the museum was 
         expect before == :opened and (was_visited or world.days_of_disguised_backups.has(day))
       }
 
+      // Each opening that the hours take away is set aside, and nothing else is.
+      is_set_aside = history.days_set_aside([story.title], [day]) == [day]
+      expect (before == :opened) == (verdict == :opened or is_set_aside)
+
       // Hours add no doubt to a day that was quiet, except to one that St John's split in two.
       if before == :unopened and not was_absent { expect verdict is :unopened | :closed }
     }

@@ -481,6 +481,107 @@ fn save_scanned_days() {
   save_days(Kiosk(four_stories), 13, reads)
 }
 
+test "a scan at night opens no story, and the report says when it was" with scenarios {
+  with_kiosk(() => {
+    save_scanned_days()
+    expected = """
+      Kiosk stories, 2027-03-01 to 2027-03-13
+      These are days on which a story's files were read. They aren't visitor counts.
+
+      Evidence
+        At the latest survey, access times were updated only daily (relatime).
+        Stories' files were read outside opening hours on 3 days, most recently on 2027-03-09.
+
+      Opened
+        Ferry: most recently on 2027-03-12
+
+      Seem neglected
+        Nets: no sign of use on any day that could be judged (8 of 11 open days); last read outside opening hours on 2027-03-09
+        Mill: no sign of use on any day that could be judged (8 of 11 open days); last read outside opening hours on 2027-03-04
+        School: no sign of use on any day that could be judged (10 of 11 open days)
+
+      March 2027
+                1  2  3  4  5  6  7  8  9 10 11 12 13
+        Ferry   -  X  X  X  X  X  X  -  X  X  X  X  ?
+        Nets    -  ?  .  .  .  .  .  -  ?  .  .  .  ?
+        Mill    -  .  .  ?  ?  .  .  -  .  .  .  .  ?
+        School  -  .  .  .  .  .  .  -  .  .  .  .  ?
+
+      X opened    . no sign of use    ? unknown    - closed
+
+      """
+    expect run_command(hours_command) == CommandResult { stdout: expected }
+  })
+}
+
+test "a late opening counts, and a read on a day that's closed is set aside" with scenarios {
+  with_kiosk(() => {
+    text = """
+      # Usual hours
+      Fri-Wed 10:00-17:00
+
+      2027-03-04..2027-03-05 Wed-Fri 10:00-17:00 19:00-24:00
+      2027-03-07 closed
+      """
+    write_file("hours.txt", text)
+    var reads: List<(Text, Moment)> = [
+      ("nets.mp4", on(3, 20h)),
+      ("ferry.mp4", on(6) - 1s),
+      ("mill.mp4", on(7, 12h)),
+    ]
+    for day in 1..=8 { reads.push(("home.jpg", on(day, 11h))) }
+    save_days(Kiosk(four_stories, :every_read), 9, reads)
+    expected = """
+      Kiosk stories, 2027-03-01 to 2027-03-09
+      These are days on which a story's files were read. They aren't visitor counts.
+
+      Evidence
+        At the latest survey, access times were updated at every read.
+        Stories' files were read outside opening hours on 2 days, most recently on 2027-03-07.
+
+      Opened
+        Ferry: most recently on 2027-03-05
+
+      Seem neglected
+        Nets: no sign of use on any day that could be judged (5 of 8 open days); last read outside opening hours on 2027-03-03
+        Mill: no sign of use on any day that could be judged (6 of 8 open days); last read outside opening hours on 2027-03-07
+        School: no sign of use on any day that could be judged (6 of 8 open days)
+
+      March 2027
+                1  2  3  4  5  6  7  8  9
+        Ferry   ?  .  .  .  X  .  -  .  ?
+        Nets    ?  .  ?  .  .  .  -  .  ?
+        Mill    ?  .  .  .  .  .  -  .  ?
+        School  ?  .  .  .  .  .  -  .  ?
+
+      X opened    . no sign of use    ? unknown    - closed
+
+      """
+    expect run_command("{hours_command} --quiet-days 3") == CommandResult { stdout: expected }
+    expect run_command("{hours_command} --from 2027-03-07 --to 2027-03-07").stdout
+      .contains("Mill: the museum was closed; last read outside opening hours on 2027-03-07\n")
+  })
+}
+
+test "an opened story's read that's set aside is only in the Evidence" with scenarios {
+  with_kiosk(() => {
+    write_file("hours.txt", "Tue-Sun 10:00-17:00\n")
+    kiosk = Kiosk("{four_stories}\n - bell.mp3", :every_read)
+    save_days(kiosk, 5, [
+      ("school.mp4", on(2, 11h)),
+      ("bell.mp3", on(2, 20h)),
+      ("home.jpg", on(3, 20h)),
+    ])
+
+    expect run_command(hours_command).stdout.contains("  School: most recently on 2027-03-02\n")
+    expect evidence_in(hours_command) == [
+      every_read_line,
+      "Stories' files were read outside opening hours on 1 day, most recently on 2027-03-02.",
+      "No read at all is on record for 1 day. The kiosk may have been off, or its times frozen.",
+    ]
+  })
+}
+
 test "nothing can be judged in a period that's all closed" with scenarios {
   with_kiosk(() => {
     save_scanned_days()

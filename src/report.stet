@@ -7,8 +7,15 @@ import ./menu { Trail }
 pub type QuietDays = Int where it >= 1
 pub type Standing = opened | neglected | unjudged
 
-// `verdicts` has one for each day of the period.
-pub data Row { trail: Trail, is_in_menu: Bool, verdicts: List<Verdict>, standing: Standing }
+// `verdicts` has one for each day of the period. `set_aside` has its days with a read that only the
+// hours kept from proving a visit, in order.
+pub data Row {
+  trail: Trail,
+  is_in_menu: Bool,
+  verdicts: List<Verdict>,
+  standing: Standing,
+  set_aside: List<Date>,
+}
 
 pub fn Row.name(self) -> Text { @trail.join(" > ") }
 
@@ -32,7 +39,8 @@ fn row_for(history: History, trail: Trail, days: [Date], quiet_days: QuietDays) 
 
   verdicts = days.map(day => history.verdict(trail, day))
   standing = standing_of(verdicts, quiet_days)
-  Row { trail, is_in_menu: history.latest.stories.has(trail), verdicts, standing }
+  set_aside = history.days_set_aside(trail, days)
+  Row { trail, is_in_menu: history.latest.stories.has(trail), verdicts, standing, set_aside }
 }
 
 pub fn rows(history: History, days: [Date], quiet_days: QuietDays) -> List<Row> {

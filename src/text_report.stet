@@ -40,13 +40,21 @@ fn unexamined_lines(paths: [(Text, Date)]) -> List<Text> {
   lines
 }
 
-fn evidence_lines(history: History, days: [Date]) -> List<Text> {
+fn evidence_lines(history: History, rows: [Row], days: [Date]) -> List<Text> {
   var lines = history.latest.recordings()
     .map(recording => "At the latest survey, access times were {mounts.describe(recording)}.")
   for day in days {
     if history.swept_days.get(day) is some(sign) {
       lines.push("{day} looks swept by a backup or a scan: {sign.description}.")
     }
+  }
+
+  set_aside = Set.of(rows.flat_map(row => row.set_aside)).keys()
+  if set_aside.max() is some(latest) {
+    lines.push(
+      "Stories' files were read outside opening hours on {set_aside.size.with_noun("day")}, "
+        + "most recently on {latest}."
+    )
   }
 
   still = days.count(day => {
@@ -98,6 +106,12 @@ fn explain(row: Row, days: [Date], out_of: Str, quiet_days: QuietDays) -> Text {
     }
     :unjudged => why_unjudged(row.verdicts, quiet_days)
   }
+}
+
+fn set_aside_note(row: Row) -> Text {
+  if row.standing == :opened { return "" }
+  latest = row.set_aside.last() else return ""
+  "; last read outside opening hours on {latest}"
 }
 
 // Lays out the menu tree. Each line has its indented title, and a story's has its row's position.
@@ -157,13 +171,13 @@ pub fn render(history: History, days: [Date], quiet_days: QuietDays) -> Text {
   rows = report.rows(history, days, quiet_days)
   var text = "Kiosk stories, {days[0]} to {days[days.size - 1]}\n"
   text.add("These are days on which a story's files were read. They aren't visitor counts.\n")
-  text.add(section("Evidence", evidence_lines(history, days)))
+  text.add(section("Evidence", evidence_lines(history, rows, days)))
 
   out_of = period_size(history, days)
   for standing in Standing.all {
     lines = rows.filter(row => row.standing == standing).map(row => {
       note = if row.is_in_menu { "" } else { " (no longer in the menu)" }
-      "{row.name()}{note}: {explain(row, days, out_of, quiet_days)}"
+      "{row.name()}{note}: {explain(row, days, out_of, quiet_days)}{set_aside_note(row)}"
     })
 
     text.add(section(heading_for(standing), lines))
