@@ -26,7 +26,10 @@ pub fn combine(a: Verdict, b: Verdict) -> Verdict {
   }
 }
 
-type Diary { days: Map<Date, Verdict> = Map(), read_while_closed: Set<Date> = Set() }
+// Only the hours can say that a day was closed.
+type Noted = Verdict where it != :closed
+
+type Diary { days: Map<Date, Noted> = Map(), read_while_closed: Set<Date> = Set() }
 
 spec fn Diary.is_opened(self, day: Date) -> Bool { @days.get(day) == :opened }
 
@@ -35,7 +38,7 @@ spec fn Diary.allows_visit(self, day: Date) -> Bool {
   @days.get(day) is some(noted) and noted != :unopened
 }
 
-fn Diary.note(edit self, days: [Date], verdict: Verdict) {
+fn Diary.note(edit self, days: [Date], verdict: Noted) {
   claim every day: Date {
     @is_opened(day) == ((old self).is_opened(day) or (verdict == :opened and days.has(day)))
   }

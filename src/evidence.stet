@@ -114,6 +114,17 @@ pub spec fn any_could_hide_visit(surveys: [Survey], story: Trail, at: Moment) ->
   }
 }
 
+// Whether `at` is in the time that two surveys in a row span, and neither lists the story.
+pub spec fn is_absent(earlier: Survey, later: Survey, story: Trail, at: Moment) -> Bool {
+  earlier.started <= at <= later.finished
+    and not earlier.stories.has(story)
+    and not later.stories.has(story)
+}
+
+pub spec fn any_is_absent(surveys: [Survey], story: Trail, at: Moment) -> Bool {
+  any next in 1..surveys.size { is_absent(surveys[next - 1], surveys[next], story, at) }
+}
+
 // Whether `at` is in the time that two surveys in a row span, and either couldn't identify `path`.
 pub spec fn blanks(earlier: Survey, later: Survey, path: Text, at: Moment) -> Bool {
   earlier.started <= at <= later.finished

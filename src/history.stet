@@ -73,6 +73,15 @@ pub type History {
       }
     }
   }
+  claim every story: Trail {
+    every at: Moment {
+      if @hours != :always
+          and evidence.any_is_absent(@surveys, story, at)
+          and @hours.is_open_at(at, @local) {
+        @absences.has(story, day_of(at, @local))
+      }
+    }
+  }
   claim every path: Text {
     every at: Moment {
       if evidence.any_blanks(@surveys, path, at) { @blanks.has(path, day_of(at, @local)) }
@@ -91,6 +100,14 @@ pub spec fn History.could_hide_visit(self, story: Trail, day: Date) -> Bool {
     day_of(at, @local) == day
       and @hours.is_open_at(at, @local)
       and evidence.any_could_hide_visit(@surveys, story, at)
+  }
+}
+
+pub spec fn History.was_open_without(self, story: Trail, day: Date) -> Bool {
+  any at: Moment {
+    day_of(at, @local) == day
+      and @hours.is_open_at(at, @local)
+      and evidence.any_is_absent(@surveys, story, at)
   }
 }
 
@@ -151,6 +168,16 @@ pub fn build<E>(
       }
     }
 
+    invariant every story: Trail {
+      every at: Moment {
+        if hours != :always
+            and evidence.any_is_absent(surveys, story, at)
+            and hours.is_open_at(at, local) {
+          absences.has(story, day_of(at, local))
+        }
+      }
+    }
+
     next = load(position)
     read_log.add(next)
     live_days.add_all(diaries.add_between(latest, next, hours, local))
@@ -190,6 +217,8 @@ pub fn History.verdict(self, story: Trail, day: Date) -> Verdict {
   claim if @has_sweep(day) or @swept_days.has(day) { result == :unknown(:sweep) }
   claim if result == :opened { @has_own_read(story, day) }
   claim if result == :unopened { @is_surveyed(day) and not @could_hide_visit(story, day) }
+  claim if result == :unopened and @hours != :always { not @was_open_without(story, day) }
+  claim (result == :closed) == (@is_closed(day) and not @swept_days.has(day))
 
   if @swept_days.has(day) { return :unknown(:sweep) }
   if @is_closed(day) { return :closed }

@@ -29,6 +29,14 @@ fn Rule.covers(self, day: Date) -> Bool {
 }
 
 fn openings_on(rules: [Rule], day: Date) -> [Opening] {
+  // The last rule that covers a day decides it, and a day that none covers is closed.
+  claim result.is_empty() or any rule in rules { rule.covers(day) }
+  claim every at, rule in rules {
+    if rule.covers(day) and (every later in at + 1..rules.size { not rules[later].covers(day) }) {
+      result == rule.openings
+    }
+  }
+
   deciding = rules.find_last_where(rule => rule.covers(day)) else return []
   rules[deciding].openings
 }
@@ -43,7 +51,20 @@ fn any_opening_meets(rules: [Rule], day: Date, shown: [Span]) -> Bool {
   openings_on(rules, day).any(opening => shown.any(stretch => opening.meets(day, stretch)))
 }
 
+spec fn time_shown(at: Moment, local: Zone) -> Duration {
+  at + 1s * local.offset_at(at).seconds - day_of(at, local).start_of_day()
+}
+
 pub fn Hours.is_open_at(self, at: Moment, local: Zone) -> Bool {
+  claim if self == :always { result }
+
+  // A moment is open just if the clock then shows a time in one of that day's openings.
+  claim if self is :given(rules) {
+    result == any opening in openings_on(rules, day_of(at, local)) {
+      opening.start <= time_shown(at, local) < opening.end
+    }
+  }
+
   :given(rules) = self else return true
   shown = clock_at(at, local)
   any_opening_meets(rules, day_of(at, local), [Span { from: shown, to: shown }])
@@ -51,6 +72,11 @@ pub fn Hours.is_open_at(self, at: Moment, local: Zone) -> Bool {
 
 // Returns the days that have an open moment in the span.
 pub fn Hours.open_days_of(self, span: Span, local: Zone) -> List<Date> {
+  // No open moment's day is left out, however the clocks change.
+  claim every at: Moment {
+    if span.has(at) and @is_open_at(at, local) { result.has(day_of(at, local)) }
+  }
+
   :given(rules) = self else return days_of(span, local)
   shown = clock_during(span, local)
   days_of(span, local).filter(day => any_opening_meets(rules, day, shown))
@@ -58,6 +84,11 @@ pub fn Hours.open_days_of(self, span: Span, local: Zone) -> List<Date> {
 
 // A day is also closed if the clocks skip all of its hours.
 pub fn Hours.is_closed_on(self, day: Date, local: Zone) -> Bool {
+  claim if self is :given(rules) and openings_on(rules, day).is_empty() { result }
+  claim every at: Moment {
+    if day_of(at, local) == day and @is_open_at(at, local) { not result }
+  }
+
   :given(rules) = self else return false
   not any_opening_meets(rules, day, clock_during(calendar.around(day), local))
 }

@@ -53,18 +53,40 @@ pub fn rows(history: History, days: [Date], quiet_days: QuietDays) -> List<Row> 
     }
   }
 
-  // A story is opened on a day only if a file that was its own at both surveys was read that day.
+  // A story is opened on a day only if a file that was its own at both surveys was read that day,
+  // at an open moment.
   claim every row in result {
     every at, day in days {
       if row.verdicts[at] == :opened { history.has_own_read(row.trail, day) }
     }
   }
 
-  // A story never shows no sign of use on a day when the access times could have hidden a visit.
+  // A story never shows no sign of use on a day when the access times could have hidden a visit
+  // at an open moment.
   claim every row in result {
     every at, day in days {
       if row.verdicts[at] == :unopened {
         history.is_surveyed(day) and not history.could_hide_visit(row.trail, day)
+      }
+    }
+  }
+
+  // Nor does it if hours are given, and it was out of the menu at an open moment.
+  claim every row in result {
+    every at, day in days {
+      if row.verdicts[at] == :unopened and history.hours != :always {
+        not history.was_open_without(row.trail, day)
+      }
+    }
+  }
+
+  // A closed day is shown as closed or as swept, so it counts neither for a story nor against it.
+  claim every row in result {
+    every at, day in days {
+      if history.is_closed(day) {
+        row.verdicts[at] is :closed | :unknown(:sweep)
+      } else {
+        row.verdicts[at] != :closed
       }
     }
   }
