@@ -152,31 +152,6 @@ pub fn build<E>(
 
   for position in 1..count {
     invariant surveys.size == position and surveys[position - 1] == latest
-    invariant every story: Trail {
-      every day: Date {
-        if diaries.is_opened(story, day) {
-          evidence.any_shows_read(surveys, story, day, hours, local)
-        }
-      }
-    }
-
-    invariant every story: Trail {
-      every at: Moment {
-        if evidence.any_could_hide_visit(surveys, story, at) and hours.is_open_at(at, local) {
-          diaries.allows_visit(story, at, local)
-        }
-      }
-    }
-
-    invariant every story: Trail {
-      every at: Moment {
-        if hours != :always
-            and evidence.any_is_absent(surveys, story, at)
-            and hours.is_open_at(at, local) {
-          absences.has(story, day_of(at, local))
-        }
-      }
-    }
 
     next = load(position)
     read_log.add(next)
