@@ -60,15 +60,18 @@ for number in range(DAYS):
         read(random.choice(liked), day + timedelta(minutes=minute))
 save_survey(START + timedelta(days=DAYS))
 
-report = subprocess.check_output(
-    [os.environ["PROGRAM"], "report", "--surveys", "log"], text=True, env={"TZ": "UTC"}
-)
+every_day = (START + timedelta(days=number) for number in range(DAYS))
+Path("hours.txt").write_text("".join(f"{day:%F} Tue-Sun 10:00-17:00\n" for day in every_day))
 
 
-def stories_with(words):
+def stories_with(report, words):
     return [int(number) for number in re.findall(rf"Story (\d+): {words}", report)]
 
 
-assert re.findall(r"(\S+) looks swept", report) == backup_days
-assert stories_with("most recently") == liked
-assert stories_with("no sign of use on any day") == list(range(0, STORIES, 5))
+for options in [], ["--hours", "hours.txt"]:
+    command = [os.environ["PROGRAM"], "report", "--surveys", "log", *options]
+    report = subprocess.check_output(command, text=True, env={"TZ": "UTC"})
+    assert re.findall(r"(\S+) looks swept", report) == backup_days
+    assert stories_with(report, "most recently") == liked
+    assert stories_with(report, "no sign of use on any day") == list(range(0, STORIES, 5))
+    assert ("read outside opening hours" in report) == bool(options)
