@@ -69,6 +69,37 @@ the reason for each unknown one. Days are in the local time zone, or in `TZ`.
 The exit code is 0 for success, 1 if a survey was saved with some files unexamined or a decoy empty,
 and 2 for a failure.
 
+## Opening hours
+
+`report --hours hours.txt` judges the days by the museum's opening hours, for old surveys too.
+
+    # Closed on Mondays, and open late on summer Fridays.
+    Tue-Sun 10:00-17:00
+    2027-06-01..2027-08-31 Fri 10:00-17:00 19:00-22:00
+    2027-12-25 closed
+
+A line starts with dates, weekdays or both, and then both have to fit. Ranges include both ends, and
+weekdays may wrap, as in `Sat-Mon`. Then comes `closed`, or spans on the local clock, in order and
+not overlapping. A span leaves out its end, which is `24:00` at the latest. The last line that covers
+a day decides it, and a day that none covers is closed. A file with a bad line or no span is refused.
+
+- Only a read at an open moment proves a visit. One that would have proved a visit without the hours
+  is set aside. The Evidence counts the days with such reads, and a story that wasn't opened gives
+  its last.
+- A visit has to be ruled out only while the museum was open. The first and last surveys' days, days
+  with no read at any hour, and days out of the menu while open still can't show no sign of use.
+- A closed day is `-`, or `closed` in the spreadsheet, and never counts toward neglect.
+- Sweeps are found from reads at all hours, and a swept day is unknown even if it was closed.
+
+The hours can't mend these:
+- A nightly sweep still makes every day unknown.
+- A read after closing may have overwritten a visit. Under relatime, a read also hides any in the
+  next 24 hours, so a scan at 3 a.m. costs that day, and one every night costs them all.
+- A scan or a staff preview during opening hours can still pass for a visit.
+- Wrong hours give wrong verdicts. A visit at an evening event that isn't listed is set aside, and
+  a closure that isn't listed can count against a story. So keep past hours in the file, with their
+  dates, and run the report in the museum's time zone.
+
 ## How it judges the evidence
 
 | Access times are | The sign | What follows |
@@ -111,18 +142,25 @@ Three things can make a story wrongly seem opened:
 
 ## What's proved, and what's tested
 
-These are proved of the rows that both reports are made from, for any surveys and any time zone. The
-claims are on `rows` in src/report.stet, and src/evidence.stet defines their terms. A file is a
-story's *own* if the survey found nothing else in the menu with the same path, or the same device
-and inode, and noted no path that was denied or was a folder.
-- **A shared file proves no visit.** A story is opened on a day only if a file that was its own at
-  two surveys in a row kept its inode and ctime, and its access time advanced to a moment on that
-  day, between those surveys, and neither survey found its disk frozen or FAT.
+These are proved of the rows that both reports are made from, for any surveys, hours and time zone.
+The claims are on `rows` in src/report.stet, and src/evidence.stet and src/hours.stet define their
+terms. A file is a story's *own* if the survey found nothing else in the menu with the same path, or
+the same device and inode, and noted no path that was denied or was a folder. A moment is *open* if
+the clock then shows a time in a span of the last line that covers its day, or no hours are given.
+Which days a line covers is only tested.
+- **A shared file proves no visit, and nor does a read while closed.** A story is opened on a day
+  only if a file that was its own at two surveys in a row kept its inode and ctime, and its access
+  time advanced to an open moment on that day, between those surveys, and neither survey found its
+  disk frozen or FAT.
 - **No hidden visit is ruled out.** A story shows no sign of use only on a day after the first
-  survey's and before the last's. Wherever two surveys in a row span part of that day and either
-  lists the story, it had files of its own, the same ones at both, and their access times rule out
-  a read in that part. This assumes that strictatime records every read, and relatime any that's
-  over 24 hours after the last. That a day out of the menu is unknown is only tested.
+  survey's and before the last's. Wherever two surveys in a row span an open moment of that day and
+  either lists the story, it had files of its own, the same ones at both, and their access times
+  rule out a read at that moment. This assumes that strictatime records every read, and relatime any
+  that's over 24 hours after the last. With hours, it's also proved that one of those surveys does
+  list the story. Without them, that a day out of the menu is unknown is only tested.
+- **A closed day never counts.** A day that the hours give no span is closed for every story, unless
+  it's swept, and a day with an open moment never is. That a day is closed if the clocks skip all of
+  its hours is only tested.
 - **A swept day is unknown.** Each day that a detected sweep touches is unknown for every story, and
   a sign in a run of reads makes a sweep of the whole run. Gathering the reads and recognizing the
   signs are only tested.
@@ -134,7 +172,8 @@ and inode, and noted no path that was denied or was a folder.
   dates, and naming five and counting the rest are only tested.
 
 Calling every day unknown would satisfy those proofs. That days do get judged is only tested, and so
-are reading the menu and the mount options, taking and loading surveys, and printing the rows.
+are reading the menu, the hours and the mount options, taking and loading surveys, choosing an
+unknown day's reason, listing the reads that are set aside, and printing the rows.
 
 These cover how it reaches files. package.stet lets it write only among the surveys, but doesn't
 limit where it reads, since links in the media folder can lead anywhere.
@@ -146,7 +185,11 @@ limit where it reads, since links in the media folder can lead anywhere.
   folder, and whatever that links to, for the menu's device and inode. It can miss a link in a part
   that can't be listed, and it believes `--media`. A report reads whatever in its folder is named
   like a survey, even a hard link to a media file.
-- **Nothing is replaced or removed.** The compiler checks that the program only makes folders, locks
+- **Nor is the file of hours.** It's proved that it's read only after two checks have passed, which
+  are themselves only tested: that it isn't empty, as a decoy could be, and that the latest survey
+  didn't see it, under any name. They miss a media file that the survey didn't list or couldn't
+  examine, or that's newer.
+ or removed.** The compiler checks that the program only makes folders, locks
   one and saves files under new names. Surviving a crash or a power cut is tested on a simulated disk.
 
 A simulated kiosk checks the verdicts against its true visits. It has changes to and from summer
@@ -154,12 +197,13 @@ time, a decoy, a link that's pointed elsewhere or denied, missing and replaced f
 remounts, menu edits, and slow surveys and backups that overlap visits and each other. Its backups
 read every file, and take up to an hour. A day may wrongly show as opened there only if a file was
 copied in or changed behind a running backup. Each day that the denied link costs has to name it,
-unless that day looks swept.
+unless that day looks swept. Under drawn hours, it also checks that the same days are swept as
+without them, and that no opening is added.
 
 Drawn menus check that listing an empty decoy changes nothing that a survey saves. Drawn ways of
 copying files in check that a visit to them is no sweep, and that a read of them all is one.
 
 Scripts check on the real kernel that surveys raise no open or access event on a media file, even if
-it's an empty decoy or is given as the menu, that links are recognized, and that real reads and a
-real `tar` are told apart. A report on three years of 5,000 files took 6 seconds and 490 MB, from
-1.1 GB of surveys.
+it's an empty decoy or is given as the menu or the hours, that links are recognized, and that real
+reads and a real `tar` are told apart. A report on three years of 5,000 files took 8 seconds and
+490 MB, from 1.1 GB of surveys. With a line of hours for each day, it took 12 seconds and 500 MB.
