@@ -1,9 +1,15 @@
 # Notes
 
 ## Open questions
-1. Is a day closed if the clocks skip all of its hours, as with `Sun 02:00-03:00` when summer time
-   starts? It has no open moment, so it would be quiet for every story. Today it's taken for closed,
-   by rule 10, and isn't counted among the open days.
+1. Should "last opened before this period" give a read of a shared file, on a swept day or while
+   closed? It was asked for as the latest read of any file listed for the story, but rules 2, 3 and
+   10 say that those prove no visit. Today they're passed over, for the latest read that's left.
+2. Should an old access time in the first survey count when a backup can't be ruled out? If nearly
+   every other file has been read or copied in since, its day looks swept, so today it's passed
+   over. That's likeliest for the story that has been quiet longest.
+3. Should a read earlier on the first survey's own day make a story opened, if that day is in the
+   period? Rule 6 points that way, but rule 13 forbids it. Today such a read shows only in a period
+   that starts later.
 
 ## Rules that must always hold
 1. Media files are never opened, not even to learn that one is empty, and never changed.
@@ -21,6 +27,8 @@
 10. A read while the museum is closed never proves a visit, and a closed day never counts against a
     story.
 11. Giving hours never hides a sweep, or shows an opening that isn't shown without them.
+12. The day on which a neglected story was last opened is always before the period.
+13. Giving that day moves no story to another heading, and changes no day's mark.
 
 ## Other rules
 - The menu is an indented outline. A kiosk's own format has to be converted to that.
@@ -85,3 +93,12 @@
   file's device, ctime or access time, since device numbers can change at a restart. An empty one is
   refused unopened too, since it could be an empty decoy.
 - A read on a swept day isn't set aside, since it would have proved no visit anyway.
+- A day is closed if the clocks skip all of its hours, and isn't counted among the open days.
+- A neglected story was last opened on the latest day before the period that either would be marked
+  as opened, or has a read in the first survey. The period starts on the first day that's shown,
+  even if `--from` is earlier.
+- An access time in the first survey is a read if the file was the story's own there, its disk
+  wasn't frozen or FAT, and the time is after its ctime and no later than the survey's start. It's
+  passed over if its day looks swept or the museum was closed then. A file that was first listed in a
+  later survey brings no read with it.
+- Hours can make the day on which a story was last opened earlier, but never later.
