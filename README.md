@@ -189,7 +189,7 @@ limit where it reads, since links in the media folder can lead anywhere.
   are themselves only tested: that it isn't empty, as a decoy could be, and that the latest survey
   didn't see it, under any name. They miss a media file that the survey didn't list or couldn't
   examine, or that's newer.
- or removed.** The compiler checks that the program only makes folders, locks
+- **Nothing is replaced or removed.** The compiler checks that the program only makes folders, locks
   one and saves files under new names. Surviving a crash or a power cut is tested on a simulated disk.
 
 A simulated kiosk checks the verdicts against its true visits. It has changes to and from summer
