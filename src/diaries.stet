@@ -181,6 +181,11 @@ pub fn Diaries.get(self, story: Trail, day: Date) -> Verdict? {
   @by_story.get(story)?.days.get(day)
 }
 
+pub fn Diaries.days_opened(self, story: Trail) -> List<Date> {
+  diary = @by_story.get(story) else return []
+  diary.days.keys().filter(day => diary.days.get(day) == :opened)
+}
+
 pub fn Diaries.days_read_while_closed(self, story: Trail, days: [Date]) -> List<Date> {
   diary = @by_story.get(story) else return []
   days.filter(day => diary.read_while_closed.has(day))

@@ -209,6 +209,11 @@ pub fn History.days_set_aside(self, story: Trail, days: [Date]) -> List<Date> {
   @diaries.days_read_while_closed(story, days).filter(day => not @swept_days.has(day))
 }
 
+// Returns the latest day before `limit` on which the story is known to have been opened.
+pub fn History.last_opened_before(self, story: Trail, limit: Date) -> Date? {
+  @diaries.days_opened(story).filter(day => day < limit and not @swept_days.has(day)).max()
+}
+
 // Returns the stories in the latest menu, and then any others that were in it on one of these days.
 pub fn History.stories_during(self, days: [Date]) -> List<Trail> {
   Set.of(@latest.stories + @diaries.stories_during(days)).keys()

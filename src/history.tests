@@ -185,6 +185,31 @@ test "a day out of the menu only while closed can be quiet" {
   expect mill_day(surveys) == :unopened
 }
 
+// Returns when Ferry was last opened before day 4.
+fn ferry_last_opened(reads: [Read], hours: Hours = :always) -> Date? {
+  kiosk = Kiosk("! decoy\n- home\nFerry\n - film\n - caption\n - map\nTown\n - map", :every_read)
+  surveys = [1, 2, 3, 4, 5].map(day => on(day, 5m))
+  history_of(kiosk, reads, surveys, Zone.new_utc(), hours)
+    .last_opened_before(["Ferry"], time.date(on(4)))
+}
+
+test "a story was last opened on the day of its latest read before the limit" {
+  (at, day) = each((on(1, 10h), 2), (on(4) - 1us, 3), (on(4), 2), (on(4, 11h), 2))
+  expect ferry_last_opened([("film", on(2, 11h)), ("caption", at)]) == time.date(on(day))
+  expect ferry_last_opened([]) is none
+}
+
+test "a shared file, a swept day and a closed moment don't say when a story was last opened" {
+  passed_over: List<Read> = each(
+    [("map", on(3, 11h))],
+    [("caption", on(3, 11h)), ("decoy", on(3, 23h))],
+    [("caption", on(3, 17h))],
+  )
+  expect ferry_last_opened(passed_over, hours: daytime()) is none
+  expect ferry_last_opened(passed_over + [("film", on(2, 11h))], hours: daytime())
+    == time.date(on(2))
+}
+
 // The rest of this file plays out what really happens at a kiosk, and holds the verdicts to that.
 table Story | title: Str | files: Str {
   ferry     | "Ferry"    | "film map"

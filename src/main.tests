@@ -340,10 +340,12 @@ fn Kiosk.survey_denied(self, at: Moment, paths: [Text]) -> Survey {
   survey
 }
 
-fn evidence_in(command: Str) -> List<Text> {
-  (_, some(rest)) = run_command(command).stdout.cut_text("Evidence\n") else panic("no evidence")
+fn lines_under(heading: Str, command: Str) -> List<Text> {
+  (_, some(rest)) = run_command(command).stdout.cut_text("{heading}\n") else panic("no {heading}")
   rest.cut_text("\n\n").0.lines().map(line => "{line.trim()}")
 }
+
+fn evidence_in(command: Str) -> List<Text> { lines_under("Evidence", command) }
 
 const every_read_line = "At the latest survey, access times were updated at every read."
 
@@ -668,6 +670,36 @@ test "hours hide no sweep, even on a closed day, and no unexamined path" with sc
 
       """
     expect run_command(hours_command) == CommandResult { stdout: expected }
+  })
+}
+
+const no_sign = "no sign of use on any day that could be judged"
+const last_opened = "last opened before this period on"
+
+// The home screen is shown, and Ferry is opened, on each of the first `count` days.
+fn ferry_visits(count: Int) -> List<(Text, Moment)> {
+  var reads = List<(Text, Moment)>()
+  for day in 1..=count {
+    for path in ["home.jpg", "ferry.mp4"] { reads.push((path, on(day, 11h + 1m * day))) }
+  }
+
+  reads
+}
+
+test "only a neglected story's line says when it was last opened" with scenarios {
+  with_kiosk(() => {
+    reads: List<(Text, Moment)> = [("nets.mp4", on(2, 14h)), ("mill.mp4", on(5, 14h))]
+    save_days(Kiosk(four_stories, :every_read), 6, ferry_visits(5) + reads)
+    command = "report --surveys log --from 2027-03-03 --to 2027-03-04 --quiet-days"
+    expect lines_under("Seem neglected", "{command} 2") == [
+      "Nets: {no_sign} (2 of 2); {last_opened} 2027-03-02",
+      "Mill: {no_sign} (2 of 2)",
+      "School: {no_sign} (2 of 2)",
+    ]
+
+    expect lines_under("Opened", "{command} 2") == ["Ferry: most recently on 2027-03-04"]
+    expect lines_under("Can't be judged", "{command} 3")[0]
+      == "Nets: no sign of use, but only 2 of the 3 days needed could be judged"
   })
 }
 

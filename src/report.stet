@@ -8,13 +8,14 @@ pub type QuietDays = Int where it >= 1
 pub type Standing = opened | neglected | unjudged
 
 // `verdicts` has one for each day of the period. `set_aside` has its days with a read that only the
-// hours kept from proving a visit, in order.
+// hours kept from proving a visit, in order. `last_opened` is from before the period.
 pub data Row {
   trail: Trail,
   is_in_menu: Bool,
   verdicts: List<Verdict>,
   standing: Standing,
   set_aside: List<Date>,
+  last_opened: Date?,
 }
 
 pub fn Row.name(self) -> Text { @trail.join(" > ") }
@@ -40,7 +41,14 @@ fn row_for(history: History, trail: Trail, days: [Date], quiet_days: QuietDays) 
   verdicts = days.map(day => history.verdict(trail, day))
   standing = standing_of(verdicts, quiet_days)
   set_aside = history.days_set_aside(trail, days)
-  Row { trail, is_in_menu: history.latest.stories.has(trail), verdicts, standing, set_aside }
+  last_opened = if days.min() is some(first) {
+    history.last_opened_before(trail, first)
+  } else {
+    none
+  }
+
+  is_in_menu = history.latest.stories.has(trail)
+  Row { trail, is_in_menu, verdicts, standing, set_aside, last_opened }
 }
 
 pub fn rows(history: History, days: [Date], quiet_days: QuietDays) -> List<Row> {

@@ -93,6 +93,11 @@ fn period_size(history: History, days: [Date]) -> Text {
   if open == 1 { "1 open day" } else { "{open} open days" }
 }
 
+fn last_opened_note(row: Row) -> Text {
+  day = row.last_opened else return ""
+  "; last opened before this period on {day}"
+}
+
 fn explain(row: Row, days: [Date], out_of: Str, quiet_days: QuietDays) -> Text {
   match row.standing {
     :opened => {
@@ -102,7 +107,7 @@ fn explain(row: Row, days: [Date], out_of: Str, quiet_days: QuietDays) -> Text {
     }
     :neglected => {
       judged = row.verdicts.count(verdict => verdict == :unopened)
-      "no sign of use on any day that could be judged ({judged} of {out_of})"
+      "no sign of use on any day that could be judged ({judged} of {out_of}){last_opened_note(row)}"
     }
     :unjudged => why_unjudged(row.verdicts, quiet_days)
   }
