@@ -6,6 +6,7 @@ import ./blanks { Blanks }
 import ./calendar { day_of, days_of }
 import ./diaries { Diaries, Verdict, combine }
 import ./evidence
+import ./first_reads { FirstReads }
 import ./hours { Hours }
 import ./menu { Trail }
 import ./survey { Survey }
@@ -48,6 +49,7 @@ pub type History {
   pub readonly blanks: Blanks,
   pub readonly hours: Hours,
   local: Zone,
+  first_reads: FirstReads,
   diaries: Diaries,
   absences: Absences,
   live_days: Set<Date>,  // the days with a read of any file on record
@@ -146,6 +148,7 @@ pub fn build<E>(
 
   var latest = load(0), diaries = Diaries(), blanks = Blanks(), live_days = Set<Date>()
   first_day = day_of(latest.finished, local)
+  first_reads = FirstReads(latest, hours, local)
   var absences = Absences(), read_log = ReadLog()
   read_log.add(latest)
   spec var surveys: List<Survey> = [latest]
@@ -172,6 +175,7 @@ pub fn build<E>(
     blanks,
     hours,
     local,
+    first_reads,
     diaries,
     absences,
     live_days,
@@ -211,7 +215,8 @@ pub fn History.days_set_aside(self, story: Trail, days: [Date]) -> List<Date> {
 
 // Returns the latest day before `limit` on which the story is known to have been opened.
 pub fn History.last_opened_before(self, story: Trail, limit: Date) -> Date? {
-  @diaries.days_opened(story).filter(day => day < limit and not @swept_days.has(day)).max()
+  opened = @first_reads.days_opened(story) + @diaries.days_opened(story)
+  opened.filter(day => day < limit and not @swept_days.has(day)).max()
 }
 
 // Returns the stories in the latest menu, and then any others that were in it on one of these days.

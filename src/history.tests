@@ -185,18 +185,19 @@ test "a day out of the menu only while closed can be quiet" {
   expect mill_day(surveys) == :unopened
 }
 
-// Returns when Ferry was last opened before day 4.
-fn ferry_last_opened(reads: [Read], hours: Hours = :always) -> Date? {
+// Returns when Ferry was last opened before day 4. The surveys are on days `first` to 5.
+fn ferry_last_opened(reads: [Read], first: Int, hours: Hours = :always) -> Date? {
   kiosk = Kiosk("! decoy\n- home\nFerry\n - film\n - caption\n - map\nTown\n - map", :every_read)
-  surveys = [1, 2, 3, 4, 5].map(day => on(day, 5m))
+  surveys = [1, 2, 3, 4, 5].filter(day => day >= first).map(day => on(day, 5m))
   history_of(kiosk, reads, surveys, Zone.new_utc(), hours)
     .last_opened_before(["Ferry"], time.date(on(4)))
 }
 
 test "a story was last opened on the day of its latest read before the limit" {
+  first = each(1..=5)
   (at, day) = each((on(1, 10h), 2), (on(4) - 1us, 3), (on(4), 2), (on(4, 11h), 2))
-  expect ferry_last_opened([("film", on(2, 11h)), ("caption", at)]) == time.date(on(day))
-  expect ferry_last_opened([]) is none
+  expect ferry_last_opened([("film", on(2, 11h)), ("caption", at)], first) == time.date(on(day))
+  expect ferry_last_opened([], first) is none
 }
 
 test "a shared file, a swept day and a closed moment don't say when a story was last opened" {
@@ -205,9 +206,24 @@ test "a shared file, a swept day and a closed moment don't say when a story was 
     [("caption", on(3, 11h)), ("decoy", on(3, 23h))],
     [("caption", on(3, 17h))],
   )
-  expect ferry_last_opened(passed_over, hours: daytime()) is none
-  expect ferry_last_opened(passed_over + [("film", on(2, 11h))], hours: daytime())
+  first = each(1..=5)
+  expect ferry_last_opened(passed_over, first, daytime()) is none
+  expect ferry_last_opened(passed_over + [("film", on(2, 11h))], first, daytime())
     == time.date(on(2))
+}
+
+// A backup on day -50 would have left just the same access times.
+test "an old read looks swept if every other file has been read since" {
+  (wheel_read, is_given) = each((-60, true), (-40, false))
+  reads: List<Read> = [
+    ("film", on(-50)),
+    ("caption", on(-50)),
+    ("wheel", on(wheel_read)),
+    ("home", on(0)),
+  ]
+  history = history_of(Kiosk(outline), reads, [on(1), on(2)], Zone.new_utc())
+  expect history.last_opened_before(["Ferry"], time.date(on(1)))
+    == if is_given { time.date(on(-50)) } else { none }
 }
 
 // The rest of this file plays out what really happens at a kiosk, and holds the verdicts to that.

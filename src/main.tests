@@ -428,7 +428,7 @@ fn save_days(take kiosk: Kiosk, days: Int, reads: [(Text, Moment)]) {
   for _, edit file in kiosk.files { file.id.inode += 1000 }
   for day in 1..=days {
     for (path, at) in reads.sorted_by(read => read.1) {
-      if on(day - 1) <= at < on(day) { kiosk.read(path, at) }
+      if on(day - 1, 5m) <= at < on(day, 5m) { kiosk.read(path, at) }
     }
 
     save(kiosk.survey(on(day, 5m)))
@@ -700,6 +700,156 @@ test "only a neglected story's line says when it was last opened" with scenarios
     expect lines_under("Opened", "{command} 2") == ["Ferry: most recently on 2027-03-04"]
     expect lines_under("Can't be judged", "{command} 3")[0]
       == "Nets: no sign of use, but only 2 of the 3 days needed could be judged"
+  })
+}
+
+// The media was copied in on 2026-06-01, and Nets was opened on October 20 and November 3.
+fn kiosk_with_a_past(recording: Recording) -> Kiosk {
+  var kiosk =
+    Kiosk(four_stories.replace("nets.mp4", "nets.mp4\n - nets.jpg") + "\n! decoy.jpg", recording)
+  for _, edit file in kiosk.files {
+    (file.accessed, file.changed) = (on(-272, 12h), on(-272, 12h))
+  }
+
+  kiosk.file("nets.mp4").accessed = on(-131, 14h)
+  kiosk.file("nets.jpg").accessed = on(-117, 15h)
+  kiosk
+}
+
+test "the first survey can say when a neglected story was last opened" with scenarios {
+  with_kiosk(() => {
+    var kiosk = kiosk_with_a_past(:daily)
+    for path in ["home.jpg", "ferry.mp4"] { kiosk.read(path, on(-1, 12h)) }
+    kiosk.read("school.mp4", on(-81, 13h))
+    kiosk.file("school.mp4").changed = on(-54, 9h)
+    save_days(kiosk, 10, ferry_visits(9))
+    expected = """
+      Kiosk stories, 2027-03-01 to 2027-03-10
+      These are days on which a story's files were read. They aren't visitor counts.
+
+      Evidence
+        At the latest survey, access times were updated only daily (relatime).
+
+      Opened
+        Ferry: most recently on 2027-03-09
+
+      Seem neglected
+        Nets: no sign of use on any day that could be judged (8 of 10); last opened before this period on 2026-11-03
+        Mill: no sign of use on any day that could be judged (8 of 10)
+        School: no sign of use on any day that could be judged (8 of 10)
+
+      March 2027
+                1  2  3  4  5  6  7  8  9 10
+        Ferry   X  X  X  X  X  X  X  X  X  ?
+        Nets    ?  .  .  .  .  .  .  .  .  ?
+        Mill    ?  .  .  .  .  .  .  .  .  ?
+        School  ?  .  .  .  .  .  .  .  .  ?
+
+      X opened    . no sign of use    ? unknown
+
+      """
+    command = "report --surveys log"
+    expect run_command(command) == CommandResult { stdout: expected }
+    expect run_command("{command} --from 2026-01-01") == CommandResult { stdout: expected }
+    expect lines_under("Can't be judged", "{command} --quiet-days 9")[0]
+      == "Nets: no sign of use, but only 8 of the 9 days needed could be judged"
+    expect run_command("{command} --from 2027-03-04 --to 2027-03-04 --quiet-days 1 --csv").stdout
+        .lines()[1..]
+      == [
+        "Ferry,2027-03-04,opened,",
+        "Nets,2027-03-04,no sign of use,",
+        "Mill,2027-03-04,no sign of use,",
+        "School,2027-03-04,no sign of use,",
+      ]
+  })
+}
+
+test "the period decides which read was the last before it" with scenarios {
+  with_kiosk(() => {
+    var kiosk = kiosk_with_a_past(:every_read)
+    kiosk.read("mill.mp4", on(-81, 13h))
+    reads: List<(Text, Moment)> = [
+      ("nets.mp4", on(2, 14h)),
+      ("nets.mp4", on(5) - 1s),
+      ("school.mp4", on(5)),
+      ("mill.mp4", on(9, 15h)),
+    ]
+    save_days(kiosk, 10, ferry_visits(9) + reads)
+    command = "report --surveys log --quiet-days 1"
+    expect lines_under("Seem neglected", "{command} --from 2027-03-05 --to 2027-03-08") == [
+      "Nets: {no_sign} (4 of 4); {last_opened} 2027-03-04",
+      "Mill: {no_sign} (4 of 4); {last_opened} 2026-12-09",
+    ]
+
+    expect lines_under("Seem neglected", "{command} --from 2027-03-03 --to 2027-03-03") == [
+      "Nets: {no_sign} (1 of 1); {last_opened} 2027-03-02",
+      "Mill: {no_sign} (1 of 1); {last_opened} 2026-12-09",
+      "School: {no_sign} (1 of 1)",
+    ]
+  })
+}
+
+test "a file that was replaced, changed or newly listed shows no last opening" with scenarios {
+  with_kiosk(() => {
+    var kiosk = kiosk_with_a_past(:every_read)
+    for day in 1..=7 {
+      save(kiosk.survey(on(day, 5m)))
+      for path in ["home.jpg", "ferry.mp4"] { kiosk.read(path, on(day, 11h)) }
+      if day == 2 {
+        edit nets = kiosk.file("nets.mp4")
+        (nets.id.inode, nets.changed, nets.accessed) = (90, on(2, 9h), on(2, 14h))
+        kiosk.read("mill.mp4", on(2, 16h))
+      }
+
+      if day == 3 {
+        kiosk.read("mill.mp4", on(3, 15h))
+        kiosk.file("mill.mp4").changed = on(3, 18h)
+        kiosk.files["bell.mp3"] = kiosk.file("school.mp4")
+        edit bell = kiosk.file("bell.mp3")
+        (bell.id.inode, bell.accessed) = (91, on(3, 20h))
+        kiosk.outline = kiosk.outline.replace("school.mp4", "school.mp4\n - bell.mp3")
+      }
+    }
+
+    command = "report --surveys log --from 2027-03-05 --to 2027-03-06 --quiet-days 2"
+    expect lines_under("Seem neglected", command) == [
+      "Nets: {no_sign} (2 of 2); {last_opened} 2026-11-03",
+      "Mill: {no_sign} (2 of 2); {last_opened} 2027-03-02",
+      "School: {no_sign} (2 of 2)",
+    ]
+  })
+}
+
+test "a first survey of a frozen disk shows no last opening, even after a thaw" with scenarios {
+  with_kiosk(() => {
+    var kiosk = kiosk_with_a_past(:frozen)
+    for day in 1..=7 {
+      save(kiosk.survey(on(day, 5m)))
+      for _, edit file in kiosk.files { file.recording = :every_read }
+      for path in ["home.jpg", "ferry.mp4"] { kiosk.read(path, on(day, 11h)) }
+      if day == 2 { kiosk.read("mill.mp4", on(2, 15h)) }
+    }
+
+    command = "report --surveys log --from 2027-03-04 --to 2027-03-06 --quiet-days 3"
+    expect lines_under("Seem neglected", command) == [
+      "Nets: {no_sign} (3 of 3)",
+      "Mill: {no_sign} (3 of 3); {last_opened} 2027-03-02",
+      "School: {no_sign} (3 of 3)",
+    ]
+  })
+}
+
+test "the last opening comes before the last read outside opening hours" with scenarios {
+  with_kiosk(() => {
+    write_file("hours.txt", "Tue-Sun 10:00-17:00\n")
+    scans: List<(Text, Moment)> = [("nets.mp4", on(4, 3h)), ("mill.mp4", on(5, 3h))]
+    save_days(kiosk_with_a_past(:every_read), 7, ferry_visits(6) + scans)
+    (quiet, outside) = ("{no_sign} (5 of 6 open days)", "last read outside opening hours on")
+    expect lines_under("Seem neglected", "{hours_command} --quiet-days 4") == [
+      "Nets: {quiet}; {last_opened} 2026-11-03; {outside} 2027-03-04",
+      "Mill: {quiet}; {outside} 2027-03-05",
+      "School: {quiet}",
+    ]
   })
 }
 

@@ -1,0 +1,42 @@
+import time
+import zone
+import ./kiosk { Kiosk, on }
+import ./mounts { Recording }
+
+// The film was copied in on day -100, and the survey starts on day 1.
+fn survey_with(accessed: Moment, recording: Recording = :daily) -> Survey {
+  var kiosk = Kiosk("Ferry\n - film\nMill\n - wheel", recording)
+  kiosk.file("film").accessed = accessed
+  Survey { ..kiosk.survey(on(1)), finished: on(1, 2m) }
+}
+
+fn ferry_days(first: Survey, local: Zone = Zone.new_utc()) -> List<Date> {
+  FirstReads(first, :always, local).days_opened(["Ferry"])
+}
+
+test "an access time is a read if it's after the ctime, and not after the survey's start" {
+  at = each(on(-100, 1us), on(1))
+  expect ferry_days(survey_with(at)) == [time.date(at)]
+  expect ferry_days(survey_with(each(on(-101), on(-100), on(1, 1us), on(900)))) == []
+}
+
+test "an access time on a frozen or FAT disk is no read" {
+  expect ferry_days(survey_with(on(-9), each(:frozen, :date_only))) == []
+  expect ferry_days(survey_with(on(-9), each(:every_read, :daily, :lossy))) == [time.date(on(-9))]
+}
+
+test "a file that's shared, or may be, shows no read" {
+  var first = survey_with(on(-9))
+  match each(0..3) {
+    0 => first.sightings[1].path = "film"
+    1 => first.sightings[1].state = first.sightings[0].state
+    else => first.unidentified = ["wheel"]
+  }
+
+  expect ferry_days(first) == []
+}
+
+test "a read's day is the museum's" {
+  tokyo = zone.parse_posix("JST-9") else panic("it's a valid rule")
+  expect ferry_days(survey_with(on(-9, 16h)), tokyo) == [time.date(on(-8))]
+}
