@@ -710,3 +710,44 @@ test "with hours, no verdict contradicts what visitors did while the museum was 
     }
   }
 }
+
+// Returns the days before `limit` with a visit to the story, or a backup that could pass for one.
+fn World.days_that_could_be_opened(self, story: Story, limit: Date) -> List<Date> {
+  visited = @visits.keys().filter(key => key.0 == story).map(key => key.1)
+  (visited + @days_of_disguised_backups.keys()).filter(day => day < limit)
+}
+
+test "a story was last opened on a day with a visit, and no later day shows one" (
+  setup: Setup,
+  timetable: Timetable,
+  unwatched: List<(Story, Minutes)>,
+  events: List<Event>,
+) {
+  var before_surveys = List<Event>()
+  for (story, minutes) in unwatched { before_surveys.extend([:visit(story), :wait(minutes)]) }
+  world = World.after(setup, before_surveys + events)
+  (plain, timed) = (world.history(), world.history(timetable.hours()))
+  days = plain.first_day.through(plain.last_day)
+  for at, limit in days {
+    for story in Story.all {
+      last = plain.last_opened_before([story.title], limit)
+      if last is some(day) {
+        expect world.days_that_could_be_opened(story, limit).has(day)
+        expect not plain.swept_days.has(day)
+      }
+
+      for earlier in days[..at] {
+        if plain.verdict([story.title], earlier) == :opened {
+          expect last is some(day) and earlier <= day
+        }
+      }
+
+      if timed.last_opened_before([story.title], limit) is some(day) {
+        expect last is some(without_hours) and day <= without_hours
+        was_visited = world.visits.get((story, day)) is some(times)
+          and times.any(visit => timetable.is_open(world.place.clock(visit)))
+        expect was_visited or world.days_of_disguised_backups.has(day)
+      }
+    }
+  }
+}
