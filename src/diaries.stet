@@ -182,6 +182,8 @@ pub fn Diaries.get(self, story: Trail, day: Date) -> Verdict? {
 }
 
 pub fn Diaries.days_opened(self, story: Trail) -> List<Date> {
+  claim every day: Date { result.has(day) == @is_opened(story, day) }
+
   diary = @by_story.get(story) else return []
   diary.days.keys().filter(day => diary.days.get(day) == :opened)
 }

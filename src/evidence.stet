@@ -67,6 +67,25 @@ pub spec fn any_shows_read(
   }
 }
 
+// Whether the first survey shows that one of the story's own files was last read on this day, at an
+// open moment after it was copied in or changed.
+pub spec fn shows_old_read_on(
+  first: Survey,
+  story: Trail,
+  day: Date,
+  hours: Hours,
+  local: Zone,
+) -> Bool {
+  any file in first.sightings {
+    is_own(first, file, story)
+      and file.state is some(state)
+      and state.recording is :every_read | :daily | :lossy
+      and state.changed < state.accessed <= first.started
+      and day_of(state.accessed, local) == day
+      and hours.is_open_at(state.accessed, local)
+  }
+}
+
 // Whether the file at `path` was the story's own at both surveys, and can't have been read at `at`.
 pub spec fn is_unread(
   earlier: Survey,

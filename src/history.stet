@@ -61,6 +61,11 @@ pub type History {
   claim @surveys.first() is some(first) and @first_day == day_of(first.finished, @local)
   claim @surveys.last() is some(last) and @last_day == day_of(last.started, @local)
   claim are_marked(@sweeps, @swept_days, @local)
+  claim @surveys.first() is some(first) and every story: Trail {
+    every day: Date {
+      @first_reads.has(story, day) == evidence.shows_old_read_on(first, story, day, @hours, @local)
+    }
+  }
   claim every story: Trail {
     every day: Date {
       if @diaries.is_opened(story, day) {
@@ -115,6 +120,10 @@ pub spec fn History.was_open_without(self, story: Trail, day: Date) -> Bool {
 
 pub spec fn History.has_own_read(self, story: Trail, day: Date) -> Bool {
   evidence.any_shows_read(@surveys, story, day, @hours, @local)
+}
+
+pub spec fn History.has_old_read(self, story: Trail, day: Date) -> Bool {
+  @surveys.first() is some(first) and evidence.shows_old_read_on(first, story, day, @hours, @local)
 }
 
 pub spec fn History.is_blanked_by(self, path: Text, day: Date) -> Bool {
@@ -215,6 +224,18 @@ pub fn History.days_set_aside(self, story: Trail, days: [Date]) -> List<Date> {
 
 // Returns the latest day before `limit` on which the story is known to have been opened.
 pub fn History.last_opened_before(self, story: Trail, limit: Date) -> Date? {
+  claim if result is some(day) {
+    day < limit and not @has_sweep(day) and (@has_own_read(story, day) or @has_old_read(story, day))
+  }
+
+  claim every day: Date {
+    if day < limit
+        and not @swept_days.has(day)
+        and (@diaries.is_opened(story, day) or @has_old_read(story, day)) {
+      result is some(latest) and day <= latest
+    }
+  }
+
   opened = @first_reads.days_opened(story) + @diaries.days_opened(story)
   opened.filter(day => day < limit and not @swept_days.has(day)).max()
 }

@@ -109,6 +109,35 @@ pub fn rows(history: History, days: [Date], quiet_days: QuietDays) -> List<Row> 
         and row.verdicts.count(verdict => verdict == :unopened) >= quiet_days)
   }
 
+  // The day on which a story was last opened is before every day of the period.
+  claim every row in result {
+    every day in days {
+      if row.last_opened is some(last) { last < day }
+    }
+  }
+
+  // It never rests on a shared file, a read while closed or a day with a sweep.
+  claim every row in result {
+    if row.last_opened is some(last) {
+      (history.has_own_read(row.trail, last) or history.has_old_read(row.trail, last))
+        and not history.has_sweep(last)
+    }
+  }
+
+  // No story is made to look quiet for longer than it's known to have been.
+  claim every row in result {
+    every day: Date {
+      if history.verdict(row.trail, day) returns verdict {
+        if days.min() is some(first)
+            and day < first
+            and (verdict == :opened
+              or (history.has_old_read(row.trail, day) and not history.swept_days.has(day))) {
+          row.last_opened is some(last) and day <= last
+        }
+      }
+    }
+  }
+
   // No story in the latest menu is left out.
   claim every story in history.latest.stories {
     any row in result { row.trail == story }
