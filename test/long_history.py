@@ -15,6 +15,7 @@ from pathlib import Path
 STORIES, DAYS = map(int, sys.argv[1:] or [200, 365])
 FILES_PER_STORY = 5
 START = datetime(2026, 1, 1, tzinfo=timezone.utc)
+LAST_WEEK = START + timedelta(days=DAYS - 7)
 INSTALLED = START - timedelta(days=30)
 
 accessed = [INSTALLED] * STORIES
@@ -49,6 +50,7 @@ random.seed(1)
 os.mkdir("log")
 liked = [story for story in range(STORIES) if story % 5]
 backup_days = []
+last_opened = {}
 for number in range(DAYS):
     day = START + timedelta(days=number)
     save_survey(day + timedelta(minutes=5))
@@ -57,7 +59,10 @@ for number in range(DAYS):
         for story in range(STORIES):
             read(story, day + timedelta(hours=2, seconds=story * 5))
     for minute in sorted(random.sample(range(10 * 60, 17 * 60), 60)):
-        read(random.choice(liked), day + timedelta(minutes=minute))
+        story, at = random.choice(liked), day + timedelta(minutes=minute)
+        read(story, at)
+        if accessed[story] == at and number % 7 != 3 and day < LAST_WEEK:
+            last_opened[story] = f"{day:%F}"
 save_survey(START + timedelta(days=DAYS))
 
 every_day = (START + timedelta(days=number) for number in range(DAYS))
@@ -75,3 +80,11 @@ for options in [], ["--hours", "hours.txt"]:
     assert stories_with(report, "most recently") == liked
     assert stories_with(report, "no sign of use on any day") == list(range(0, STORIES, 5))
     assert ("read outside opening hours" in report) == bool(options)
+
+# Every story was read by the backups, but only a visit says when it was last opened.
+options = ["--from", f"{LAST_WEEK:%F}", "--quiet-days", "1"]
+command = [os.environ["PROGRAM"], "report", "--surveys", "log", *options]
+report = subprocess.check_output(command, text=True, env={"TZ": "UTC"})
+neglected = stories_with(report, "no sign of use on any day")
+given = re.findall(r"Story (\d+): .*; last opened before this period on (\S+)", report)
+assert given and given == [(str(story), last_opened[story]) for story in neglected if story % 5]
