@@ -69,6 +69,27 @@ the reason for each unknown one. Days are in the local time zone, or in `TZ`.
 The exit code is 0 for success, 1 if a survey was saved with some files unexamined or a decoy empty,
 and 2 for a failure.
 
+## When a neglected story was last opened
+
+If the surveys show that a neglected story was opened before the period, its line gives the latest
+such day. The first survey's access times count too, so that can be months before the surveys began.
+
+    Nets: no sign of use on any day that could be judged (8 of 10); last opened before this period on 2026-11-03
+
+**The story may have been opened since that day without the surveys showing it,** as on a day that
+was unknown, or while its disk was frozen. A line with no day doesn't mean that it was never opened.
+
+- As in the calendar, a shared file, a day that looks swept and a read outside opening hours prove no
+  visit, and nor does a file that was replaced, changed, added or dropped between two surveys. The
+  day is that of the latest read that's left.
+- An access time in the first survey counts if it's after the file's ctime, and the disk wasn't frozen
+  or FAT. A new file's only says when it was copied in. One after the survey's start doesn't count.
+- An old read looks swept if nearly every other file has been read or copied in since, because a
+  backup would have left the same traces. So the story that's been quiet longest may get no day,
+  unless a decoy was already in place then.
+- Nothing records what came before the first survey, so its menu and its mounts are taken to have
+  applied then. With `--hours`, the file has to cover those dates too.
+
 ## Opening hours
 
 `report --hours hours.txt` judges the days by the museum's opening hours, for old surveys too.
@@ -166,6 +187,12 @@ Which days a line covers is only tested.
   signs are only tested.
 - **Unknown days never count.** A story seems neglected exactly when no day in the period shows it
   opened, and enough show no sign of use. Each story in the latest menu has a row.
+- **A story's last opening is before the period, and rests on its own file.** No detected sweep
+  touches that day. Either it has a read as in the first item above, or a file that was the story's
+  own in the first survey, on a disk that wasn't frozen or FAT, has an access time at an open moment
+  of that day, after its ctime and no later than the survey's start. If any day before the period
+  would be marked as opened, or has such an access time and isn't swept, a day is given, and it's no
+  earlier. That only neglected stories' lines show it is only tested.
 - **No path that blanks a day is left out.** Wherever two surveys in a row span part of a day of the
   period, each path that either noted as denied or as a folder is in the list that the Evidence is
   written from. This claim is on `unexamined_paths`. That no other path is listed, their order and
@@ -198,7 +225,8 @@ remounts, menu edits, and slow surveys and backups that overlap visits and each 
 read every file, and take up to an hour. A day may wrongly show as opened there only if a file was
 copied in or changed behind a running backup. Each day that the denied link costs has to name it,
 unless that day looks swept. Under drawn hours, it also checks that the same days are swept as
-without them, and that no opening is added.
+without them, and that no opening is added. The day on which a story was last opened has to be one
+with a true visit, with the same exception for backups, and hours mustn't make it later.
 
 Drawn menus check that listing an empty decoy changes nothing that a survey saves. Drawn ways of
 copying files in check that a visit to them is no sweep, and that a read of them all is one.
