@@ -87,6 +87,7 @@ was unknown, or while its disk was frozen. A line with no day doesn't mean that 
 - An old read looks swept if nearly every other file has been read or copied in since, because a
   backup would have left the same traces. So the story that's been quiet longest may get no day,
   unless a decoy was already in place then.
+- If any listed path was denied or was a folder in the first survey, none of its access times count.
 - Nothing records what came before the first survey, so its menu and its mounts are taken to have
   applied then. With `--hours`, the file has to cover those dates too.
 
@@ -148,9 +149,13 @@ day look swept, by hiding what visitors left alone.
 
     school.mp4 couldn't be examined, most recently on 2027-03-04, so no story could be judged then.
 
-Two things can make a story wrongly seem neglected, and a survey can't see either: a kiosk that
-shows it from a cache of its own, and `chattr +A` on just its files. Before you retire a story, open
-it yourself, and check that the next day's report shows that.
+Four things that a survey can't see can make a story wrongly seem neglected:
+- A kiosk that shows it from a cache of its own.
+- Visits that read only its shared files, as when its only own file is optional subtitles.
+- `chattr +A` on just its files.
+- A disk that's frozen for part of a day, but not at the surveys on either side.
+
+Before you retire a story, open it yourself, and check that the next day's report shows that.
 
 Three things can make a story wrongly seem opened:
 - A backup that looks like visitors. That can be a partial or incremental one, one that takes over
@@ -163,47 +168,57 @@ Three things can make a story wrongly seem opened:
 
 ## What's proved, and what's tested
 
-These are proved of the rows that both reports are made from, for any surveys, hours and time zone.
-The claims are on `rows` in src/report.stet, and src/evidence.stet and src/hours.stet define their
-terms. A file is a story's *own* if the survey found nothing else in the menu with the same path, or
-the same device and inode, and noted no path that was denied or was a folder. A moment is *open* if
-the clock then shows a time in a span of the last line that covers its day, or no hours are given.
-Which days a line covers is only tested.
+The rules below are proved of the findings that both reports are printed from, for any surveys, hours
+and time zone. The claims are in src/report.stet. They use three terms:
+- A file is a story's *own* if a survey found nothing else in the menu that uses it, by the same path
+  or through a link. No file is, in a survey that noted a path as denied or as a folder.
+- A moment is *open* if the local clock is then within that day's hours, or no hours are given.
+- The surveys *around* a moment are two in a row that it falls between or during.
+
+The rules:
 - **A shared file proves no visit, and nor does a read while closed.** A story is opened on a day
-  only if a file that was its own at two surveys in a row kept its inode and ctime, and its access
-  time advanced to an open moment on that day, between those surveys, and neither survey found its
-  disk frozen or FAT.
+  only if a file's access time advanced to an open moment of that day, between two surveys in a row.
+  At both, the file was the story's own, had the same inode and ctime, and wasn't on a frozen or FAT
+  disk.
 - **No hidden visit is ruled out.** A story shows no sign of use only on a day after the first
-  survey's and before the last's. Wherever two surveys in a row span an open moment of that day and
-  either lists the story, it had files of its own, the same ones at both, and their access times
-  rule out a read at that moment. This assumes that strictatime records every read, and relatime any
-  that's over 24 hours after the last. With hours, it's also proved that one of those surveys does
-  list the story. Without them, that a day out of the menu is unknown is only tested.
-- **A closed day never counts.** A day that the hours give no span is closed for every story, unless
-  it's swept, and a day with an open moment never is. That a day is closed if the clocks skip all of
+  survey's and before the last's, and only if a visit is ruled out at each of its open moments. For
+  that, the story needs files of its own, the same ones in both surveys around the moment, and their
+  access times must rule out a read then.
+  - This assumes that strictatime records every read, and relatime any that's over 24 hours after
+    the last that it recorded. It doesn't cover the four things above that a survey can't see.
+  - The proof goes by how the disk was mounted at the later survey. That a day is also unknown if
+    just the earlier one found the disk frozen or FAT is only tested.
+  - That a day out of the menu never counts against a story is proved with `--hours`, and only
+    tested without.
+- **A closed day never counts.** A day with no opening hours is closed for every story, unless it's
+  swept. A day with an open moment is never closed. That a day is closed if the clocks skip all of
   its hours is only tested.
-- **A swept day is unknown.** Each day that a detected sweep touches is unknown for every story, and
-  a sign in a run of reads makes a sweep of the whole run. Gathering the reads and recognizing the
-  signs are only tested.
+- **A swept day is unknown.** Each day that a detected sweep touches is unknown for every story. A
+  sweep takes in the whole run of reads around its sign, up to a pause of over an hour on each side.
+  Gathering the reads and recognizing the signs are only tested.
 - **Unknown days never count.** A story seems neglected exactly when no day in the period shows it
-  opened, and enough show no sign of use. Each story in the latest menu has a row.
+  opened, and at least `--quiet-days` show no sign of use.
+- **No story in the latest menu is left out.**
 - **A story's last opening is before the period, and rests on its own file.** No detected sweep
-  touches that day. Either it has a read as in the first item above, or a file that was the story's
-  own in the first survey, on a disk that wasn't frozen or FAT, has an access time at an open moment
-  of that day, after its ctime and no later than the survey's start. If any day before the period
-  would be marked as opened, or has such an access time and isn't swept, a day is given, and it's no
-  earlier. That only neglected stories' lines show it is only tested.
-- **No path that blanks a day is left out.** Wherever two surveys in a row span part of a day of the
-  period, each path that either noted as denied or as a folder is in the list that the Evidence is
-  written from. This claim is on `unexamined_paths`. That no other path is listed, their order and
-  dates, and naming five and counting the rest are only tested.
+  touches that day. The read either meets the first rule, or is an access time in the first survey.
+  That time has to be open, after the file's ctime, no later than the survey's start, and on a disk
+  that wasn't frozen or FAT.
+- **The last opening is the latest that's known.** If a day before the period would be marked as
+  opened, that day or a later one is given. The same goes for a day with such a time in the first
+  survey, unless it's marked as swept.
+- **A path that stops a day from being judged is reported.** If the surveys around any moment of the
+  period noted a path as denied or as a folder, it's in the list that the Evidence is written from.
+  That no other path is listed, their order and dates, and naming just five are only tested.
 
-Calling every day unknown would satisfy those proofs. That days do get judged is only tested, and so
-are reading the menu, the hours and the mount options, taking and loading surveys, choosing an
-unknown day's reason, listing the reads that are set aside, and printing the rows.
+These proofs guard against wrong findings, and don't promise that there are any. Calling every day
+swept, and so giving no last opening, would satisfy them. These are only tested:
+- that days do get judged, and last openings do get given
+- reading the menu, the mount options and the hours, including which days a line of hours covers
+- taking and loading surveys, passing on the options, and choosing the period's days
+- choosing an unknown day's reason, listing the reads that are set aside, and printing the reports
 
-These cover how it reaches files. package.stet lets it write only among the surveys, but doesn't
-limit where it reads, since links in the media folder can lead anywhere.
+The next rules cover how the program reaches files. package.stet lets it write only among the
+surveys, but doesn't limit where it reads, since links in the media folder can lead anywhere.
 - **Media files are only looked up.** The compiler checks that the code which examines them only
   lists folders, and looks up metadata and real paths. The lookups use `O_PATH` handles, which can't
   read a file or move its access time.
@@ -215,7 +230,8 @@ limit where it reads, since links in the media folder can lead anywhere.
 - **Nor is the file of hours.** It's proved that it's read only after two checks have passed, which
   are themselves only tested: that it isn't empty, as a decoy could be, and that the latest survey
   didn't see it, under any name. They miss a media file that the survey didn't list or couldn't
-  examine, or that's newer.
+  examine, or that's newer. They can also refuse hours that were saved just after a media file was
+  deleted, until the next survey.
 - **Nothing is replaced or removed.** The compiler checks that the program only makes folders, locks
   one and saves files under new names. Surviving a crash or a power cut is tested on a simulated disk.
 
