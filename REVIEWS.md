@@ -55,3 +55,69 @@ relatime, with Ferry opened every day.
    the survey gives no warning, and a read of that file marks Ferry as opened.
 9. **`--hours` opens a media file that the menu doesn't list.** Its access time moves, and then it's
    refused for a bad line.
+
+## 2027-01-08, second review, of b00621e
+
+Two bugs: a wrong verdict and a wrong refusal. The first review's bug is still there.
+
+### What was tried
+All on the built program, where the review above didn't look.
+- Real `tar` and `cp -a`, with empty, sparse and linked files. Really denied paths, 300 surveys sent
+  SIGKILL at drawn moments, a save stopped by a size limit, very long and deep paths, odd lines of
+  hours, and a media file given as the menu and the hours under odd spellings, which left it unread.
+- 8,000 kiosks from a new simulator, with strictatime, remounts, surveys from 90 minutes to three days
+  apart, full backups, and files shared, moved and swapped between stories. No mark contradicted the
+  true visits.
+- Not tried: real remounts, and real disks other than ext4. Cases that span days use made-up surveys.
+
+### Bugs
+1. **An empty media file makes a full `tar` pass for visitors.** Under relatime:
+
+       mkdir media; echo f > media/ferry.mp4; echo n > media/nets.mp4; touch media/nets.vtt
+       printf 'Ferry\n - ferry.mp4\nNets\n - nets.mp4\n - nets.vtt\n' > menu.txt
+       unopened survey --menu menu.txt --media media --surveys log
+       sleep 1; tar cf backup.tar media
+       unopened survey --menu menu.txt --media media --surveys log
+       unopened report --surveys log
+
+   The day should be swept, as it is without nets.vtt. The backup is full and quick, and read every
+   file that has anything in it, so it's none of those that README.md says can look like visitors.
+   But both stories are under Opened, both surveys exit with 0, and the Evidence gives no warning.
+   - It isn't only tiny kiosks. Take 30 stories with a film each, three empty subtitle files, 20
+     visits a day for four weeks, and a weekly half-hour backup. All six stories that nobody opened
+     were under Opened in 20 of 20 simulated runs. Without the empty files, none ever was.
+   - A proper decoy caught that weekly backup. With a nightly one, four or more of the six were still
+     under Opened in 18 of 20 runs, and again none without the empty files.
+   - The owner called this same outcome a fault for an empty decoy (the ticket in bd0307a). That
+     ticket also says "Other empty files are examined as before", which I don't take to accept it.
+2. **A menu from `<(…)` is refused as denied.** `survey --menu <(cat menu.txt) --media media
+   --surveys log` should save a survey. The pipe is readable and isn't media, and NOTES.md expects
+   menus to be converted from the kiosk's format. It exits with 2 and says
+   `"/dev/fd/63": access is denied`. A pipe to `--menu /dev/stdin` works, as does `--hours <(…)`.
+
+### Gaps for the owner to decide
+Each was seen. The first four could get a story retired while it's in use, and aren't among README.md's
+four things that can make one wrongly seem neglected. In those, surveys ran at 00:05 from 2027-03-01
+to 03-15, under relatime, with no backup at all.
+
+1. **With no decoy, every visit to the only quiet story is called a backup.** Ferry, Mill and School
+   are opened daily, hours apart. Nets is opened alone at 16:30 on 03-04 and 03-11. Those days and the
+   day after each look swept, as "nearly every file seems to have been read", and Nets seems neglected
+   (9 of 15). Hours don't help, and a decoy does. README.md warns only of "a very busy day". Its
+   advice to open a story yourself before retiring it would meet the same result.
+2. **Even with a decoy, one browsing visitor is a sweep.** Four of seven stories are opened daily. The
+   other three are opened four minutes apart on 03-04 and 03-11, and all seem neglected (9 of 15).
+3. **Listing new stories can take back an opening from weeks ago.** Nets is opened on 03-03 at 15:00,
+   and reported so. Three unlisted files were copied in that morning and read together, as by a
+   checksum. When a survey on 03-16 lists them as stories, 03-03 turns swept and Nets seems neglected.
+4. **Respelling a menu's title makes an opened story seem neglected.** `Harbour > Nets` is opened on
+   03-03, and the menu becomes `Harbor` on 03-05. `Harbor > Nets` seems neglected (8 of 15), and
+   nothing ties it to the old name under Opened.
+5. **A decoy that isn't empty can still hide a full backup.** `cp -a` and `tar -S` don't read one made
+   by `truncate -s 1M`, and `tar` doesn't read one that links out of the media folder. The survey
+   accepts both without a word. With bug 1's two films, both stories then seem opened, though the day
+   is swept with no decoy. A home screen's font that links out of the folder does the same under `tar`.
+6. **`--menu` opens a media file behind a folder that can't be listed,** as README.md allows. With
+   `media/s` at mode 111 and `media/s/a` a link to `out`, `--menu out` moves that file's access time.
+7. **An old survey that's moved away and linked back stops the report.** It exits with 2, and tells
+   the curator to edit package.stet or "use Path.any_links". Linking the whole folder works.
