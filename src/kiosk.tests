@@ -41,6 +41,12 @@ pub fn Kiosk.read(edit self, path: Str, at: Moment) {
   if file.recording == :date_only { file.accessed = at.round_down(24h) }
 }
 
+// Puts a new file in place of the one at `path`.
+pub fn Kiosk.copy_in(edit self, path: Str, at: Moment) {
+  edit file = @file(path)
+  (file.id.inode, file.accessed, file.changed) = (file.id.inode + 100, at, at)
+}
+
 pub fn Kiosk.survey(self, at: Moment) -> Survey {
   tree = menu.parse(@outline)
   sightings = tree.entries.map(entry => {

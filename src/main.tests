@@ -264,8 +264,8 @@ fn save(survey: Survey) {
   write_file("log/{name}", json.encode(survey))
 }
 
-fn kiosk_installed(at: Moment) -> Kiosk {
-  var kiosk = Kiosk(four_stories)
+fn kiosk_installed(at: Moment, listed: Str = four_stories, recording: Recording = :daily) -> Kiosk {
+  var kiosk = Kiosk(listed, recording)
   for _, edit file in kiosk.files { (file.accessed, file.changed) = (at, at) }
   kiosk
 }
@@ -703,14 +703,11 @@ test "only a neglected story's line says when it was last opened" with scenarios
   })
 }
 
+fn with_nets_photo() -> Text { four_stories.replace("nets.mp4", "nets.mp4\n - nets.jpg") }
+
 // The media was copied in on 2026-06-01, and Nets was opened on October 20 and November 3.
 fn kiosk_with_a_past(recording: Recording) -> Kiosk {
-  var kiosk =
-    Kiosk(four_stories.replace("nets.mp4", "nets.mp4\n - nets.jpg") + "\n! decoy.jpg", recording)
-  for _, edit file in kiosk.files {
-    (file.accessed, file.changed) = (on(-272, 12h), on(-272, 12h))
-  }
-
+  var kiosk = kiosk_installed(on(-272, 12h), "{with_nets_photo()}\n! decoy.jpg", recording)
   kiosk.file("nets.mp4").accessed = on(-131, 14h)
   kiosk.file("nets.jpg").accessed = on(-117, 15h)
   kiosk
@@ -850,6 +847,156 @@ test "the last opening comes before the last read outside opening hours" with sc
       "Mill: {quiet}; {outside} 2027-03-05",
       "School: {quiet}",
     ]
+  })
+}
+
+test "a story whose visits all looked like backups may have been opened" with scenarios {
+  with_kiosk(() => {
+    var reads = ferry_visits(14)
+    for day in 1..=14 {
+      reads.push(("mill.mp4", on(day, 13h + 1m * day)))
+      reads.push(("school.mp4", on(day, 15h + 1m * day)))
+      if day is 4 | 11 {
+        for path in ["nets.mp4", "nets.jpg"] { reads.push((path, on(day, 16h + 30m))) }
+      }
+    }
+
+    save_days(Kiosk(with_nets_photo()), 15, reads)
+    expected = """
+      Kiosk stories, 2027-03-01 to 2027-03-15
+      These are days on which a story's files were read. They aren't visitor counts.
+
+      Evidence
+        At the latest survey, access times were updated only daily (relatime).
+        2027-03-04 looks swept by a backup or a scan: nearly every file seems to have been read.
+        2027-03-05 looks swept by a backup or a scan: nearly every file seems to have been read.
+        2027-03-11 looks swept by a backup or a scan: nearly every file seems to have been read.
+        2027-03-12 looks swept by a backup or a scan: nearly every file seems to have been read.
+
+      Opened
+        Ferry: most recently on 2027-03-14
+        Mill: most recently on 2027-03-14
+        School: most recently on 2027-03-14
+
+      Seem neglected
+        Nets: no sign of use on any day that could be judged (9 of 15); may have been opened on 2027-03-11
+
+      March 2027
+                1  2  3  4  5  6  7  8  9 10 11 12 13 14 15
+        Ferry   X  X  X  ?  ?  X  X  X  X  X  ?  ?  X  X  ?
+        Nets    ?  .  .  ?  ?  .  .  .  .  .  ?  ?  .  .  ?
+        Mill    X  X  X  ?  ?  X  X  X  X  X  ?  ?  X  X  ?
+        School  X  X  X  ?  ?  X  X  X  X  X  ?  ?  X  X  ?
+
+      X opened    . no sign of use    ? unknown
+
+      """
+    expect run_command("report --surveys log") == CommandResult { stdout: expected }
+    expect lines_under("Seem neglected", "report --surveys log --to 2027-03-10")
+      == ["Nets: {no_sign} (7 of 10); may have been opened on 2027-03-04"]
+  })
+}
+
+test "a read of files that went missing is given, unlike a decoy's day or a map" with scenarios {
+  with_kiosk(() => {
+    with_map = with_nets_photo().replace("mill.mp4", "mill.mp4\n - map.png") + "\n - map.png"
+    var kiosk = kiosk_installed(on(-272, 12h), "! decoy.jpg\n{with_map}", :every_read)
+    nets = ["nets.mp4", "nets.jpg"]
+    for path in nets { kiosk.read(path, on(-117, 14h)) }
+    for day in 1..=13 {
+      var seen = copy kiosk
+      if day == 6 { seen.files.retain((path, _) => not path.starts_with("nets")) }
+      save(seen.survey(on(day, 5m)))
+
+      for path in ["home.jpg", "ferry.mp4"] { kiosk.read(path, on(day, 11h + 1m * day)) }
+      match day {
+        5 => for path in nets { kiosk.read(path, on(day, 14h)) }
+        9 => for path in kiosk.files.keys() { kiosk.read(path, on(day, 12h)) }
+        11 => kiosk.read("map.png", on(day, 14h))
+        else => {}
+      }
+    }
+
+    expected = """
+      Kiosk stories, 2027-03-01 to 2027-03-13
+      These are days on which a story's files were read. They aren't visitor counts.
+
+      Evidence
+        At the latest survey, access times were updated at every read.
+        2027-03-09 looks swept by a backup or a scan: a decoy was read.
+
+      Opened
+        Ferry: most recently on 2027-03-12
+
+      Seem neglected
+        Nets: no sign of use on any day that could be judged (7 of 13); last opened before this period on 2026-11-03; may have been opened on 2027-03-05
+        Mill: no sign of use on any day that could be judged (10 of 13)
+        School: no sign of use on any day that could be judged (10 of 13)
+
+      March 2027
+                1  2  3  4  5  6  7  8  9 10 11 12 13
+        Ferry   X  X  X  X  X  X  X  X  ?  X  X  X  ?
+        Nets    ?  .  .  .  ?  ?  ?  .  ?  .  .  .  ?
+        Mill    ?  .  .  .  .  .  .  .  ?  .  .  .  ?
+        School  ?  .  .  .  .  .  .  .  ?  .  .  .  ?
+
+      X opened    . no sign of use    ? unknown
+
+      """
+    expect run_command("report --surveys log") == CommandResult { stdout: expected }
+  })
+}
+
+test "a read of replaced files is given, unless the museum was closed" with scenarios {
+  with_kiosk(() => {
+    write_file("hours.txt", "Tue-Sun 10:00-17:00\n")
+    var kiosk = kiosk_installed(on(-272, 12h), with_nets_photo(), :every_read)
+    for _, edit file in kiosk.files { file.id.inode += 1000 }
+    nets = ["nets.mp4", "nets.jpg"]
+    for path in nets { kiosk.read(path, on(-117, 14h)) }
+    for day in 1..=13 {
+      save(kiosk.survey(on(day, 5m)))
+      match day {
+        5 => for path in nets {
+          kiosk.copy_in(path, on(day, 9h))
+          kiosk.read(path, on(day, 14h))
+        }
+        9 => for path in kiosk.files.keys() { kiosk.read(path, on(day, 2h)) }
+        11 => kiosk.read("nets.mp4", on(day, 3h))
+        else => {}
+      }
+
+      for path in ["home.jpg", "ferry.mp4"] { kiosk.read(path, on(day, 11h + 1m * day)) }
+    }
+
+    expected = """
+      Kiosk stories, 2027-03-01 to 2027-03-13
+      These are days on which a story's files were read. They aren't visitor counts.
+
+      Evidence
+        At the latest survey, access times were updated at every read.
+        2027-03-09 looks swept by a backup or a scan: many stories were read in quick succession.
+        Stories' files were read outside opening hours on 3 days, most recently on 2027-03-11.
+
+      Opened
+        Ferry: most recently on 2027-03-12
+
+      Seem neglected
+        Nets: no sign of use on any day that could be judged (8 of 11 open days); last opened before this period on 2026-11-03; may have been opened on 2027-03-05; last read outside opening hours on 2027-03-11
+        Mill: no sign of use on any day that could be judged (9 of 11 open days)
+        School: no sign of use on any day that could be judged (9 of 11 open days)
+
+      March 2027
+                1  2  3  4  5  6  7  8  9 10 11 12 13
+        Ferry   -  X  X  X  X  X  X  -  ?  X  X  X  ?
+        Nets    -  .  .  .  ?  .  .  -  ?  .  .  .  ?
+        Mill    -  .  .  .  .  .  .  -  ?  .  .  .  ?
+        School  -  .  .  .  .  .  .  -  ?  .  .  .  ?
+
+      X opened    . no sign of use    ? unknown    - closed
+
+      """
+    expect run_command("{hours_command} --quiet-days 3") == CommandResult { stdout: expected }
   })
 }
 
