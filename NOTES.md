@@ -29,6 +29,9 @@
 11. Giving hours never hides a sweep, or shows an opening that isn't shown without them.
 12. The day on which a neglected story was last opened is always before the period.
 13. Giving that day moves no story to another heading, and changes no day's mark.
+14. A neglected story's line always gives the period's latest day with a read on record, at an open
+    moment, of a file that was its own in that survey, passing over days whose sign is "a decoy was
+    read". A shared file never supplies that day.
 
 ## Other rules
 - The menu is an indented outline. A kiosk's own format has to be converted to that.

@@ -48,7 +48,7 @@ After twelve days, one might say:
       The harbor > The last ferry: most recently on 2027-03-10
 
     Seem neglected
-      The harbor > Net menders: no sign of use on any day that could be judged (7 of 12)
+      The harbor > Net menders: no sign of use on any day that could be judged (7 of 12); may have been opened on 2027-03-06
 
     Can't be judged
       Town map: it has no file of its own
@@ -90,6 +90,21 @@ was unknown, or while its disk was frozen. A line with no day doesn't mean that 
 - If any listed path was denied or was a folder in the first survey, none of its access times count.
 - Nothing records what came before the first survey, so its menu and its mounts are taken to have
   applied then. With `--hours`, the file has to cover those dates too.
+
+## When a neglected story may have been opened
+
+A read is *on record* if any one survey holds an access time that's after the file's ctime and no
+later than that survey's start, on a disk that wasn't frozen or FAT. That may prove no visit, as when
+its day looks swept, or the file was replaced or missing. But it could have been one, so a neglected
+story's line gives the period's latest day with such a read.
+
+    Nets: no sign of use on any day that could be judged (9 of 15); may have been opened on 2027-03-11
+
+The file has to be the story's own in that survey, and the museum open at the time. Days on which a
+decoy was read are passed over. The words change no heading, mark or spreadsheet row.
+
+**A backup can cause these words too.** A decoy helps, and so do hours, if backups run while the museum
+is closed.
 
 ## Opening hours
 
@@ -206,6 +221,10 @@ The rules:
 - **The last opening is the latest that's known.** If a day before the period would be marked as
   opened, that day or a later one is given. The same goes for a day with such a time in the first
   survey, unless it's marked as swept.
+- **A neglected story's reads on record aren't ignored.** It may have been opened on the period's
+  latest day with a read on record, at an open moment, of a file that was its own in that survey. Only
+  days whose sign is a decoy's read are passed over. If no day is left, none is given. Which sign a day
+  gets is only tested.
 - **A path that stops a day from being judged is reported.** If the surveys around any moment of the
   period noted a path as denied or as a folder, it's in the list that the Evidence is written from.
   That no other path is listed, their order and dates, and naming just five are only tested.

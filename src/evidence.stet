@@ -67,22 +67,29 @@ pub spec fn any_shows_read(
   }
 }
 
-// Whether the first survey shows that one of the story's own files was last read on this day, at an
-// open moment after it was copied in or changed.
-pub spec fn shows_old_read_on(
-  first: Survey,
+// Whether the survey shows that the file was last read at `at`, after it was copied in or changed.
+spec fn is_on_record(survey: Survey, file: Sighting, at: Moment) -> Bool {
+  file.state is some(state)
+    and state.recording is :every_read | :daily | :lossy
+    and state.accessed == at
+    and state.changed < at <= survey.started
+}
+
+pub spec fn holds_own_read(survey: Survey, story: Trail, at: Moment) -> Bool {
+  any file in survey.sightings {
+    is_own(survey, file, story) and is_on_record(survey, file, at)
+  }
+}
+
+pub spec fn holds_own_read_on(
+  survey: Survey,
   story: Trail,
   day: Date,
   hours: Hours,
   local: Zone,
 ) -> Bool {
-  any file in first.sightings {
-    is_own(first, file, story)
-      and file.state is some(state)
-      and state.recording is :every_read | :daily | :lossy
-      and state.changed < state.accessed <= first.started
-      and day_of(state.accessed, local) == day
-      and hours.is_open_at(state.accessed, local)
+  any at: Moment {
+    day_of(at, local) == day and hours.is_open_at(at, local) and holds_own_read(survey, story, at)
   }
 }
 

@@ -6,9 +6,9 @@ import ./blanks { Blanks }
 import ./calendar { day_of, days_of }
 import ./diaries { Diaries, Verdict, combine }
 import ./evidence
-import ./first_reads { FirstReads }
 import ./hours { Hours }
 import ./menu { Trail }
+import ./on_record { ReadsOnRecord }
 import ./survey { Survey }
 import ./sweeps { ReadLog, Sign, Sweep }
 
@@ -49,7 +49,8 @@ pub type History {
   pub readonly blanks: Blanks,
   pub readonly hours: Hours,
   local: Zone,
-  first_reads: FirstReads,
+  first_reads: ReadsOnRecord,  // those of the first survey
+  all_reads: ReadsOnRecord,
   diaries: Diaries,
   absences: Absences,
   live_days: Set<Date>,  // the days with a read of any file on record
@@ -62,8 +63,14 @@ pub type History {
   claim @surveys.last() is some(last) and @last_day == day_of(last.started, @local)
   claim are_marked(@sweeps, @swept_days, @local)
   claim @surveys.first() is some(first) and every story: Trail {
-    every day: Date {
-      @first_reads.has(story, day) == evidence.shows_old_read_on(first, story, day, @hours, @local)
+    every at: Moment {
+      @first_reads.has(:story(story), at) == evidence.holds_own_read(first, story, at)
+    }
+  }
+  claim every story: Trail {
+    every at: Moment {
+      @all_reads.has(:story(story), at)
+        == any survey in @surveys { evidence.holds_own_read(survey, story, at) }
     }
   }
   claim every story: Trail {
@@ -123,7 +130,13 @@ pub spec fn History.has_own_read(self, story: Trail, day: Date) -> Bool {
 }
 
 pub spec fn History.has_old_read(self, story: Trail, day: Date) -> Bool {
-  @surveys.first() is some(first) and evidence.shows_old_read_on(first, story, day, @hours, @local)
+  @surveys.first() is some(first) and evidence.holds_own_read_on(first, story, day, @hours, @local)
+}
+
+pub spec fn History.has_own_read_on_record(self, story: Trail, day: Date) -> Bool {
+  any survey in @surveys {
+    evidence.holds_own_read_on(survey, story, day, @hours, @local)
+  }
 }
 
 pub spec fn History.is_blanked_by(self, path: Text, day: Date) -> Bool {
@@ -157,9 +170,10 @@ pub fn build<E>(
 
   var latest = load(0), diaries = Diaries(), blanks = Blanks(), live_days = Set<Date>()
   first_day = day_of(latest.finished, local)
-  first_reads = FirstReads(latest, hours, local)
-  var absences = Absences(), read_log = ReadLog()
+  var absences = Absences(), read_log = ReadLog(), all_reads = ReadsOnRecord()
   read_log.add(latest)
+  all_reads.add(latest)
+  first_reads = all_reads
   spec var surveys: List<Survey> = [latest]
 
   for position in 1..count {
@@ -167,6 +181,7 @@ pub fn build<E>(
 
     next = load(position)
     read_log.add(next)
+    all_reads.add(next)
     live_days.add_all(diaries.add_between(latest, next, hours, local))
     blanks.add_between(latest, next, local)
     if hours is :given(_) { absences.add_between(latest, next, hours, local) }
@@ -185,6 +200,7 @@ pub fn build<E>(
     hours,
     local,
     first_reads,
+    all_reads,
     diaries,
     absences,
     live_days,
@@ -236,8 +252,24 @@ pub fn History.last_opened_before(self, story: Trail, limit: Date) -> Date? {
     }
   }
 
-  opened = @first_reads.days_opened(story) + @diaries.days_opened(story)
+  opened = @first_reads.days_read_while_open(story, @hours, @local) + @diaries.days_opened(story)
   opened.filter(day => day < limit and not @swept_days.has(day)).max()
+}
+
+// Returns the latest of the days with a read on record that a visitor to the story may have made.
+pub fn History.last_possible_opening(self, story: Trail, days: [Date]) -> Date? {
+  claim if result is some(day) {
+    days.has(day) and @has_own_read_on_record(story, day) and @swept_days.get(day) != :decoy
+  }
+
+  claim every day in days {
+    if @has_own_read_on_record(story, day) and @swept_days.get(day) != :decoy {
+      result is some(latest) and day <= latest
+    }
+  }
+
+  days_read = Set.of(@all_reads.days_read_while_open(story, @hours, @local))
+  days.filter(day => days_read.has(day) and @swept_days.get(day) != :decoy).max()
 }
 
 // Returns the stories in the latest menu, and then any others that were in it on one of these days.

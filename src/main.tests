@@ -195,7 +195,7 @@ test "the report for curators" with scenarios {
         The harbor > The last ferry: most recently on 2027-03-10
 
       Seem neglected
-        The harbor > Net menders: no sign of use on any day that could be judged (7 of 12)
+        The harbor > Net menders: no sign of use on any day that could be judged (7 of 12); may have been opened on 2027-03-06
 
       Can't be judged
         Town map: it has no file of its own

@@ -8,7 +8,8 @@ pub type QuietDays = Int where it >= 1
 pub type Standing = opened | neglected | unjudged
 
 // `verdicts` has one for each day of the period. `set_aside` has its days with a read that only the
-// hours kept from proving a visit, in order. `last_opened` is from before the period.
+// hours kept from proving a visit, in order. `last_opened` is from before the period, and
+// `maybe_opened`, which only a neglected story has, is from within it.
 pub data Row {
   trail: Trail,
   is_in_menu: Bool,
@@ -16,6 +17,7 @@ pub data Row {
   standing: Standing,
   set_aside: List<Date>,
   last_opened: Date?,
+  maybe_opened: Date?,
 }
 
 pub fn Row.name(self) -> Text { @trail.join(" > ") }
@@ -47,8 +49,14 @@ fn row_for(history: History, trail: Trail, days: [Date], quiet_days: QuietDays) 
     none
   }
 
+  maybe_opened = if standing == :neglected {
+    history.last_possible_opening(trail, days)
+  } else {
+    none
+  }
+
   is_in_menu = history.latest.stories.has(trail)
-  Row { trail, is_in_menu, verdicts, standing, set_aside, last_opened }
+  Row { trail, is_in_menu, verdicts, standing, set_aside, last_opened, maybe_opened }
 }
 
 pub fn rows(history: History, days: [Date], quiet_days: QuietDays) -> List<Row> {
@@ -135,6 +143,27 @@ pub fn rows(history: History, days: [Date], quiet_days: QuietDays) -> List<Row> 
           row.last_opened is some(last) and day <= last
         }
       }
+    }
+  }
+
+  // No story seems neglected without a warning that's as late as any read of its own on record,
+  // unless that read was while closed, or on a day when a decoy was read.
+  claim every row in result {
+    every day in days {
+      if row.standing == :neglected
+          and history.has_own_read_on_record(row.trail, day)
+          and history.swept_days.get(day) != :decoy {
+        row.maybe_opened is some(latest) and day <= latest
+      }
+    }
+  }
+
+  // The warning gives a day of the period with such a read, so no shared file supplies it.
+  claim every row in result {
+    if row.maybe_opened is some(day) {
+      days.has(day)
+        and history.has_own_read_on_record(row.trail, day)
+        and history.swept_days.get(day) != :decoy
     }
   }
 

@@ -98,6 +98,11 @@ fn last_opened_note(row: Row) -> Text {
   "; last opened before this period on {day}"
 }
 
+fn maybe_opened_note(row: Row) -> Text {
+  day = row.maybe_opened else return ""
+  "; may have been opened on {day}"
+}
+
 fn explain(row: Row, days: [Date], out_of: Str, quiet_days: QuietDays) -> Text {
   match row.standing {
     :opened => {
@@ -107,7 +112,9 @@ fn explain(row: Row, days: [Date], out_of: Str, quiet_days: QuietDays) -> Text {
     }
     :neglected => {
       judged = row.verdicts.count(verdict => verdict == :unopened)
-      "no sign of use on any day that could be judged ({judged} of {out_of}){last_opened_note(row)}"
+      "no sign of use on any day that could be judged ({judged} of {out_of})"
+        + last_opened_note(row)
+        + maybe_opened_note(row)
     }
     :unjudged => why_unjudged(row.verdicts, quiet_days)
   }

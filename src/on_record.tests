@@ -11,7 +11,9 @@ fn survey_with(accessed: Moment, recording: Recording = :daily) -> Survey {
 }
 
 fn ferry_days(first: Survey, local: Zone = Zone.new_utc()) -> List<Date> {
-  FirstReads(first, :always, local).days_opened(["Ferry"])
+  var reads = ReadsOnRecord()
+  reads.add(first)
+  reads.days_read_while_open(["Ferry"], :always, local)
 }
 
 test "an access time is a read if it's after the ctime, and not after the survey's start" {

@@ -1,0 +1,67 @@
+// Remembers the reads that a survey shows by itself, with no other to compare it with.
+import time { Date }
+import zone { Zone }
+import ./calendar { day_of }
+import ./evidence
+import ./hours { Hours }
+import ./menu { Trail }
+import ./roles { Role }
+import ./survey { FileState, Survey }
+
+// A read turns up again in each survey until the file's next one, so its day is worked out later.
+pub type ReadsOnRecord { by_role: Map<Role, Set<Moment>> = Map() }
+
+pub fn ReadsOnRecord.new() -> ReadsOnRecord { ReadsOnRecord {} }
+
+pub spec fn ReadsOnRecord.has(self, role: Role, at: Moment) -> Bool {
+  @by_role.get(role) is some(times) and times.has(at)
+}
+
+// A new file's access time only says when it was copied in, and isn't after its ctime.
+fn was_read_by(file: FileState, limit: Moment) -> Bool {
+  file.recording.shows_reads and file.changed < file.accessed <= limit
+}
+
+pub fn ReadsOnRecord.add(edit self, survey: Survey) {
+  claim every story: Trail {
+    every at: Moment {
+      @has(:story(story), at)
+        == ((old self).has(:story(story), at) or evidence.holds_own_read(survey, story, at))
+    }
+  }
+
+  files = roles.assign(survey)
+  for done, file in files {
+    invariant every role: Role {
+      every at: Moment {
+        @has(role, at)
+          == ((old self).has(role, at) or any seen in files[..done] {
+            seen.role == role
+              and seen.state is some(state)
+              and was_read_by(state, survey.started)
+              and state.accessed == at
+          })
+      }
+    }
+
+    if file.state is some(state) and was_read_by(state, survey.started) {
+      @by_role.get_or_insert(file.role, Set()).add(state.accessed)
+    }
+  }
+}
+
+pub fn ReadsOnRecord.days_read_while_open(
+  self,
+  story: Trail,
+  hours: Hours,
+  local: Zone,
+) -> List<Date> {
+  claim every day: Date {
+    result.has(day) == any at: Moment {
+      @has(:story(story), at) and day_of(at, local) == day and hours.is_open_at(at, local)
+    }
+  }
+
+  times = @by_role.get(:story(story)) else return []
+  times.keys().filter(at => hours.is_open_at(at, local)).map(at => day_of(at, local))
+}
