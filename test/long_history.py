@@ -86,5 +86,10 @@ options = ["--from", f"{LAST_WEEK:%F}", "--quiet-days", "1"]
 command = [os.environ["PROGRAM"], "report", "--surveys", "log", *options]
 report = subprocess.check_output(command, text=True, env={"TZ": "UTC"})
 neglected = stories_with(report, "no sign of use on any day")
-given = re.findall(r"Story (\d+): .*; last opened before this period on (\S+)", report)
+given = re.findall(r"Story (\d+): .*; last opened before this period on ([\d-]+)", report)
 assert given and given == [(str(story), last_opened[story]) for story in neglected if story % 5]
+
+# With no decoy, last week's backup may have been a visit, if relatime recorded it.
+warned = re.findall(r"Story (\d+): .*; may have been opened on (\S+)", report)
+read_lately = [story for story in neglected if accessed[story] >= LAST_WEEK]
+assert warned and warned == [(str(story), f"{accessed[story]:%F}") for story in read_lately]
