@@ -74,6 +74,18 @@ subprocess.check_call(["tar", "cf", "backup.tar", "media"])
 survey(1, exit_code=1)
 assert findings_today() == ["a backup or a scan seems to have read the files"] * 2, findings_today()
 
+# It skips a story's empty file too.
+shutil.rmtree("log")
+(media / "mill.vtt").touch()
+for name in ["ferry", "mill", "mill.vtt"]:
+    os.utime(media / name, (1000, 1000))
+Path("menu.txt").write_text("Ferry\n - ferry\nMill\n - mill\n - mill.vtt\n")
+
+survey(-1)
+subprocess.check_call(["tar", "cf", "backup.tar", "media"])
+survey(1)
+assert findings_today() == ["a backup or a scan seems to have read the files"] * 2, findings_today()
+
 # Someone tries the program out on files that were copied in a moment ago.
 shutil.rmtree("log")
 subprocess.check_call(["cp", "-r", "media", "new-media"])
