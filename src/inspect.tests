@@ -1,5 +1,8 @@
 import system { FakeDisk, FileTime }
 import tasks
+import ./kiosk { Kiosk, numbered_outline, on }
+import ./mounts { Recording }
+import ./sweeps { ReadLog, Sweep }
 
 with Fs, Disk, FileInfo, FileControl = FakeDisk.new()
 
@@ -90,14 +93,17 @@ fn outline_of(uses: [(Use, Name)]) -> Text {
       .join("")
 }
 
-// A report has only the surveys to go on, so such a decoy can hide no sweep and cast no doubt.
-test "listing empty decoys changes nothing that a survey saves" (drawn: List<(Use, Name)>) {
+fn make_named_files() {
   Fs.files["media/full"] = [1]
   Fs.files["media/empty"] = []
   file_details.make_symlink("full", "media/link_to_full")
   file_details.make_symlink("empty", "media/link_to_empty")
   file_details.make_hard_link("media/empty", "media/hard_to_empty")
+}
 
+// A report has only the surveys to go on, so such a decoy can hide no sweep and cast no doubt.
+test "listing empty decoys changes nothing that a survey saves" (drawn: List<(Use, Name)>) {
+  make_named_files()
   uses = Set.of(drawn).keys()
   others = uses.filter(((use, file)) => not (use == :decoy and file.is_empty))
   (found, problems) = survey_by(outline_of(uses))
@@ -110,6 +116,50 @@ test "listing empty decoys changes nothing that a survey saves" (drawn: List<(Us
     expect problems.count(problem => problem.starts_with("{file.name}: it's an empty decoy"))
       == Int(file.is_empty and uses.has((:decoy, file)))
   }
+}
+
+type Film = Int where 0 <= it <= 5
+type Minutes = Int where 0 <= it <= 1500
+type Pause = Int where 0 <= it <= 10  // in minutes
+type Event = read_films(last: Film, Pause) | wait(Minutes) | survey
+
+// The files are as a real survey finds them, apart from their times, which the events decide.
+fn sweeps_after(outline: Str, recording: Recording, events: [Event]) -> List<Sweep> {
+  var kiosk = Kiosk { outline, files: Map() }, log = ReadLog(), now = on(1)
+  for file in survey_by(outline).0.sightings {
+    state = file.state else continue
+    kiosk.files[file.path] = FileState { ..state, accessed: on(-9), changed: on(-9), recording }
+  }
+
+  log.add(kiosk.survey(now))
+  for event in events {
+    now += 1s
+    match event {
+      :read_films(last, pause) => {
+        kiosk.read_first(last + 1, now, 1m * pause)
+        now += 1m * pause * last
+      }
+      :wait(minutes) => now += 1m * minutes
+      :survey => log.add(kiosk.survey(now))
+    }
+  }
+
+  log.add(kiosk.survey(now + 1s))
+  log.find_sweeps()
+}
+
+test "empty files that nothing reads change no sweep" (
+  drawn: List<(Use, Name)>,
+  recording: Recording,
+  events: List<Event>,
+) {
+  make_named_files()
+  for film in 0..6 { Fs.files["media/{film}"] = [1] }
+
+  uses = Set.of(drawn).keys()
+  others = uses.filter(((_, file)) => not file.is_empty)
+  expect sweeps_after(numbered_outline(6) + outline_of(uses), recording, events)
+    == sweeps_after(numbered_outline(6) + outline_of(others), recording, events)
 }
 
 table Folder | path: Str {
