@@ -32,6 +32,7 @@
 14. A neglected story's line always gives the period's latest day with a read on record, at an open
     moment, of a file that was its own in that survey, passing over days whose sign is "a decoy was
     read". A shared file never supplies that day.
+15. An empty file that nothing reads never hides a sweep that would be caught without it.
 
 ## Other rules
 - The menu is an indented outline. A kiosk's own format has to be converted to that.
@@ -77,8 +78,8 @@
 - Whether a run left a file alone is judged by the first survey that's over an hour after it, or by
   the latest until there's one. So the next survey can turn an opened day into a swept one.
 - Links in the media folder are followed wherever they lead, and what they reach counts as media.
-- A decoy is empty if it has 0 bytes after following links. The survey is saved as if that line
-  weren't in the menu, so a story that lists the same file keeps it as its own.
+- A file is empty if it has 0 bytes after following links. A survey is saved as if an empty decoy's
+  line weren't in the menu, so a story that lists the same file keeps it as its own.
 - A menu is refused if a line like `#1 Dock`, with no space after the `#`, has lines indented below
   it, since it could be a comment or a title. Indents have to be plain spaces.
 - A menu that has other hard links is refused if any part of the media can't be searched.

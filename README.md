@@ -154,7 +154,8 @@ for visitors. If a backup reads the files every night, hardly any day can be jud
 media out of it.
 
 tar skips empty files, so a survey ignores an empty decoy, names it on standard error and exits
-with 1. Surveys that an older build saved can't say what was empty. In those, an empty decoy still
+with 1. Any other empty file is surveyed as usual, and its reads count, but it never counts as left
+alone. Surveys that an older build saved can't say what was empty. In those, an empty file still
 counts as left alone, and can make a full backup pass for visitors.
 
 A listed path that's denied or is a folder could lead to any story's file, so no story is judged on
@@ -263,8 +264,9 @@ unless that day looks swept. Under drawn hours, it also checks that the same day
 without them, and that no opening is added. The day on which a story was last opened has to be one
 with a true visit, with the same exception for backups, and hours mustn't make it later.
 
-Drawn menus check that listing an empty decoy changes nothing that a survey saves. Drawn ways of
-copying files in check that a visit to them is no sweep, and that a read of them all is one.
+Drawn menus check that listing an empty decoy changes nothing that a survey saves, and that other
+empty files change no sweep if nothing reads them. Drawn ways of copying files in check that a visit
+to them is no sweep, and that a read of them all is one.
 
 Scripts check on the real kernel that surveys raise no open or access event on a media file, even if
 it's an empty decoy or is given as the menu or the hours, that links are recognized, and that real

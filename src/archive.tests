@@ -38,6 +38,17 @@ test "a survey with an absurd access time can still be read" {
   expect load("log", list("log")[0]).sightings.size == 1
 }
 
+test "a survey from an older build has no file that's taken for empty" {
+  saved = """
+    \{"started": "1970-01-01T00:00:09Z", "finished": "1970-01-01T00:00:09Z", "stories": [["Ferry"]],
+    "sightings": [\{"path": "a.mp4", "owner": \{"story": 0}, "state": \{
+    "id": \{"device": 1, "inode": 2}, "recording": "daily",
+    "accessed": "1970-01-01T00:00:00Z", "changed": "1970-01-01T00:00:09Z"}}]}
+    """
+  Fs.write_file("log/old.json", saved)
+  expect load("log", "old.json").sightings[0].state?.is_empty == false
+}
+
 test "a damaged survey is reported" {
   name = "survey-1970-01-01T000009.000000Z.json"
   whole = json.encode(survey_at(9))

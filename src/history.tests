@@ -59,6 +59,14 @@ test "a read of any of a story's own files opens it for that day" {
     == [partial, :unopened, :opened, :unopened, partial]
 }
 
+test "an empty file can prove a visit, and rule one out" {
+  var kiosk = Kiosk(outline, :every_read)
+  kiosk.file("wheel").is_empty = true
+  (path, verdict) = each(("wheel", Verdict.opened), ("home", Verdict.unopened))
+  history = history_of(kiosk, [(path, on(2, 11h))], [on(1), on(2), on(3)], Zone.new_utc())
+  expect history.verdict(["Mill"], time.date(on(2))) == verdict
+}
+
 test "under relatime, a read leaves the next day unknown" {
   expect ferry_days(:daily, [("film", on(2, 14h)), ("film", on(3, 10h))])
     == [partial, :opened, :unknown(:hidden), :unopened, partial]

@@ -76,6 +76,7 @@ fn examine(media: Path, entry: Entry, mounted: [Mount]) -> FileState {
     accessed: metadata.accessed.moment(),
     changed: metadata.changed.moment(),
     recording: mounts.recording_at(mounted, system.raw_name_bytes(io.real_path(path))),
+    is_empty: metadata.size == 0,
   }
 }
 

@@ -9,7 +9,15 @@ import ./mounts { Recording }
 pub data FileId { device: Int, inode: Int }
 
 // `changed` is the ctime, which moves when the file is written or its times are set by hand.
-pub data FileState { id: FileId, accessed: Moment, changed: Moment, recording: Recording }
+pub data FileState {
+  id: FileId,
+  accessed: Moment,
+  changed: Moment,
+  recording: Recording,
+  is_empty: Bool = false,
+}
+
+FileState is Json { omits_defaults = true }
 
 // `state` is none if the file couldn't be examined.
 pub data Sighting { path: Text, owner: Owner, state: FileState? }

@@ -160,7 +160,11 @@ pub fn ReadLog.add(edit self, survey: Survey) {
     was_fresh = @was_fresh(file.path, state, last_look)
     look = Look(survey, state, last_look, previous_start, was_fresh)
     since = if look.is_fresh { state.changed } else { look.unread_since }
-    unread.push(Unread { source, since, is_fresh: look.is_fresh })
+
+    // Backups skip an empty file too, so it never counts as left alone.
+    if not state.is_empty {
+      unread.push(Unread { source, since, is_fresh: look.is_fresh })
+    }
 
     // A file that gets a new name brings its last read with it, which mustn't count again.
     at = state.accessed
@@ -168,7 +172,8 @@ pub fn ReadLog.add(edit self, survey: Survey) {
     if at <= survey.finished and shows_new_read(state, last_look) and not is_repeat {
       @reads.push(Read { at, source })
       @last_reads[state.id] = at
-      if look.unread_before(source, state.changed, last_look, was_fresh) is some(gap) {
+      if not state.is_empty
+          and look.unread_before(source, state.changed, last_look, was_fresh) is some(gap) {
         unread.push(gap)
       }
     }

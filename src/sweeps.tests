@@ -334,3 +334,22 @@ test "a file that's copied in once a run has begun wasn't left alone by it" {
 
   expect sweeps.map(sweep => sweep.span.from) == [on(1, 2h)]
 }
+
+test "an empty file isn't left alone, even if it's first read after the run" {
+  sweeps = sweeps_in(numbered_outline(3), (kiosk, day) => if day == 1 {
+    kiosk.file("2").is_empty = true
+    kiosk.read_first(2, on(1, 2h), 1m)
+    if each(false, true) { kiosk.read("2", on(1, 15h)) }
+  })
+
+  expect sweeps.first() == Sweep { span: Span { from: on(1, 2h), to: on(1, 121m) }, sign: :blanket }
+}
+
+test "an empty file's read counts toward a sweep" {
+  sweeps = sweeps_in(numbered_outline(100), (kiosk, day) => if day == 1 {
+    kiosk.file("2").is_empty = true
+    kiosk.read_first(3, on(1, 2h), 1s)
+  })
+
+  expect sweeps.map(sweep => sweep.sign) == [:burst]
+}
