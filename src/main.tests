@@ -1000,6 +1000,87 @@ test "a read of replaced files is given, unless the museum was closed" with scen
   })
 }
 
+// The first survey is at 18:00. Earlier that day, Mill and Nets were read, and School was copied
+// in.
+fn save_from_first_evening() {
+  var kiosk = kiosk_with_a_past(:every_read)
+  for _, edit file in kiosk.files { file.id.inode += 1000 }
+  kiosk.read("mill.mp4", on(1, 8h))
+  kiosk.read("nets.mp4", on(1, 11h))
+  kiosk.copy_in("school.mp4", on(1, 15h))
+  save(kiosk.survey(on(1, 18h)))
+  for day in 2..=5 {
+    save(kiosk.survey(on(day, 5m)))
+    for path in ["home.jpg", "ferry.mp4"] { kiosk.read(path, on(day, 11h)) }
+  }
+}
+
+test "a visit earlier on the first survey's day opens its story" with scenarios {
+  with_kiosk(() => {
+    save_from_first_evening()
+    expected = """
+      Kiosk stories, 2027-03-01 to 2027-03-05
+      These are days on which a story's files were read. They aren't visitor counts.
+
+      Evidence
+        At the latest survey, access times were updated at every read.
+
+      Opened
+        Ferry: most recently on 2027-03-04
+        Nets: most recently on 2027-03-01
+        Mill: most recently on 2027-03-01
+
+      Seem neglected
+        School: no sign of use on any day that could be judged (3 of 5)
+
+      March 2027
+                1  2  3  4  5
+        Ferry   ?  X  X  X  ?
+        Nets    X  .  .  .  ?
+        Mill    X  .  .  .  ?
+        School  ?  .  .  .  ?
+
+      X opened    . no sign of use    ? unknown
+
+      """
+    expect run_command("report --surveys log --quiet-days 3") == CommandResult { stdout: expected }
+  })
+}
+
+test "a read before opening on the first survey's day is set aside" with scenarios {
+  with_kiosk(() => {
+    write_file("hours.txt", "Mon-Sun 10:00-17:00\n")
+    save_from_first_evening()
+    expected = """
+      Kiosk stories, 2027-03-01 to 2027-03-05
+      These are days on which a story's files were read. They aren't visitor counts.
+
+      Evidence
+        At the latest survey, access times were updated at every read.
+        Stories' files were read outside opening hours on 1 day, most recently on 2027-03-01.
+
+      Opened
+        Ferry: most recently on 2027-03-04
+        Nets: most recently on 2027-03-01
+
+      Seem neglected
+        Mill: no sign of use on any day that could be judged (3 of 5 open days); last read outside opening hours on 2027-03-01
+        School: no sign of use on any day that could be judged (3 of 5 open days)
+
+      March 2027
+                1  2  3  4  5
+        Ferry   ?  X  X  X  ?
+        Nets    X  .  .  .  ?
+        Mill    ?  .  .  .  ?
+        School  ?  .  .  .  ?
+
+      X opened    . no sign of use    ? unknown    - closed
+
+      """
+    expect run_command("{hours_command} --quiet-days 3") == CommandResult { stdout: expected }
+  })
+}
+
 test "hours that are missing, have a bad line or give no span are refused" with scenarios {
   with_kiosk(() => {
     save_days(Kiosk(four_stories), 2, [("ferry.mp4", on(1, 11h))])
