@@ -109,6 +109,10 @@ pub spec fn History.is_surveyed(self, day: Date) -> Bool {
     and day_of(first.finished, @local) < day < day_of(last.started, @local)
 }
 
+pub spec fn History.began_on(self, day: Date) -> Bool {
+  @surveys.first() is some(first) and day_of(first.started, @local) == day
+}
+
 pub spec fn History.could_hide_visit(self, story: Trail, day: Date) -> Bool {
   any at: Moment {
     day_of(at, @local) == day

@@ -77,6 +77,15 @@ pub fn rows(history: History, days: [Date], quiet_days: QuietDays) -> List<Row> 
     }
   }
 
+  // No visit that the first survey shows on its own day is lost, unless that day is swept.
+  claim every row in result {
+    every at, day in days {
+      if history.began_on(day) and history.has_old_read(row.trail, day) {
+        row.verdicts[at] == :opened or history.swept_days.has(day)
+      }
+    }
+  }
+
   // A story never shows no sign of use on a day when the access times could have hidden a visit
   // at an open moment.
   claim every row in result {
