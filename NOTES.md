@@ -1,15 +1,7 @@
 # Notes
 
 ## Open questions
-1. Should "last opened before this period" give a read of a shared file, on a swept day or while
-   closed? It was asked for as the latest read of any file listed for the story, but rules 2, 3 and
-   10 say that those prove no visit. Today they're passed over, for the latest read that's left.
-2. Should an old access time in the first survey count when a backup can't be ruled out? If nearly
-   every other file has been read or copied in since, its day looks swept, so today it's passed
-   over. That's likeliest for the story that has been quiet longest.
-3. Should a read earlier on the first survey's own day make a story opened, if that day is in the
-   period? Rule 6 points that way, but rule 13 forbids it. Today such a read shows only in a period
-   that starts later.
+None.
 
 ## Rules that must always hold
 1. Media files are never opened, not even to learn that one is empty, and never changed.
@@ -101,8 +93,10 @@
 - A neglected story was last opened on the latest day before the period that either would be marked
   as opened, or has a read in the first survey. The period starts on the first day that's shown,
   even if `--from` is earlier.
-- An access time in the first survey is a read if the file was the story's own there, its disk
-  wasn't frozen or FAT, and the time is after its ctime and no later than the survey's start. It's
-  passed over if its day looks swept or the museum was closed then. A file that was first listed in a
-  later survey brings no read with it.
+- That day passes over a read of a shared file, on a day that looks swept or while closed, even if the
+  day looks swept only because nearly every other file has been read or copied in since. A file that
+  was first listed in a later survey brings no last opening with it.
+- A read in the first survey, on the day that it started, marks that day opened, or is set aside if
+  the museum was closed. If that survey ran past midnight, the report starts on the day that it
+  finished, so the read is from before the period.
 - Hours can make the day on which a story was last opened earlier, but never later.

@@ -195,7 +195,10 @@ The rules:
 - **A shared file proves no visit, and nor does a read while closed.** A story is opened on a day
   only if a file's access time advanced to an open moment of that day, between two surveys in a row.
   At both, the file was the story's own, had the same inode and ctime, and wasn't on a frozen or FAT
-  disk.
+  disk. The next rule is the one exception.
+- **A visit just before the first survey counts.** If that survey has a read of a story's own file on
+  record, at an open moment of the day that it started, the story is opened on that day, unless it's
+  swept.
 - **No hidden visit is ruled out.** A story shows no sign of use only on a day after the first
   survey's and before the last's, and only if a visit is ruled out at each of its open moments. For
   that, the story needs files of its own, the same ones in both surveys around the moment, and their

@@ -49,6 +49,7 @@ pub type History {
   pub readonly blanks: Blanks,
   pub readonly hours: Hours,
   local: Zone,
+  start_day: Date,             // before `first_day`, if the first survey ran past midnight
   first_reads: ReadsOnRecord,  // those of the first survey
   all_reads: ReadsOnRecord,
   diaries: Diaries,
@@ -60,6 +61,7 @@ pub type History {
   sweeps: ProofOnly<List<Sweep>>,
 }
   claim @surveys.first() is some(first) and @first_day == day_of(first.finished, @local)
+  claim @began_on(@start_day)
   claim @surveys.last() is some(last) and @last_day == day_of(last.started, @local)
   claim are_marked(@sweeps, @swept_days, @local)
   claim @surveys.first() is some(first) and every story: Trail {
@@ -173,6 +175,7 @@ pub fn build<E>(
   }
 
   var latest = load(0), diaries = Diaries(), blanks = Blanks(), live_days = Set<Date>()
+  start_day = day_of(latest.started, local)
   first_day = day_of(latest.finished, local)
   var absences = Absences(), read_log = ReadLog(), all_reads = ReadsOnRecord()
   read_log.add(latest)
@@ -203,6 +206,7 @@ pub fn build<E>(
     blanks,
     hours,
     local,
+    start_day,
     first_reads,
     all_reads,
     diaries,
@@ -223,13 +227,24 @@ pub fn History.is_still(self, day: Date) -> Bool { @covers(day) and not @live_da
 pub fn History.verdict(self, story: Trail, day: Date) -> Verdict {
   // A day with a sweep is unknown for every story, whatever else was seen.
   claim if @has_sweep(day) or @swept_days.has(day) { result == :unknown(:sweep) }
-  claim if result == :opened { @has_own_read(story, day) }
+  claim if result == :opened {
+    @has_own_read(story, day) or (@began_on(day) and @has_old_read(story, day))
+  }
+
+  claim if @began_on(day) and @has_old_read(story, day) {
+    result == :opened or @swept_days.has(day)
+  }
+
   claim if result == :unopened { @is_surveyed(day) and not @could_hide_visit(story, day) }
   claim if result == :unopened and @hours != :always { not @was_open_without(story, day) }
   claim (result == :closed) == (@is_closed(day) and not @swept_days.has(day))
 
   if @swept_days.has(day) { return :unknown(:sweep) }
   if @is_closed(day) { return :closed }
+  if day == @start_day and @first_reads.days_read_while_open(story, @hours, @local).has(day) {
+    return :opened
+  }
+
   noted = @diaries.get(story, day) else return :unknown(:not_surveyed)
   if noted == :opened { return :opened }
   if not @covers(day) { return :unknown(:not_surveyed) }
@@ -239,7 +254,12 @@ pub fn History.verdict(self, story: Trail, day: Date) -> Verdict {
 
 // Returns those of the days with a read that would have opened the story, but for the hours.
 pub fn History.days_set_aside(self, story: Trail, days: [Date]) -> List<Date> {
-  @diaries.days_read_while_closed(story, days).filter(day => not @swept_days.has(day))
+  var read_while_closed = Set.of(@diaries.days_read_while_closed(story, days))
+  if @first_reads.days_read_while_closed(story, @hours, @local).has(@start_day) {
+    read_while_closed.add(@start_day)
+  }
+
+  days.filter(day => read_while_closed.has(day) and not @swept_days.has(day))
 }
 
 // Returns the latest day before `limit` on which the story is known to have been opened.

@@ -194,6 +194,33 @@ test "a day out of the menu only while closed can be quiet" {
   expect mill_day(surveys) == :unopened
 }
 
+test "a read on the first survey's day follows the rules for shared files, sweeps and hours" {
+  (path, at, decoy_read, verdict, is_set_aside) = each(
+    ("film", on(1, 11h), on(0), Verdict.opened, false),
+    ("film", on(0, 11h), on(-1), partial, false),
+    ("film", on(1, 8h), on(0), partial, true),
+    ("map", on(1, 11h), on(0), partial, false),
+    ("map", on(1, 8h), on(0), partial, false),
+    ("film", on(1, 11h), on(1, 2h), Verdict.unknown(:sweep), false),
+    ("film", on(1, 8h), on(1, 23h), Verdict.unknown(:sweep), false),
+  )
+  kiosk = Kiosk("! decoy\nFerry\n - film\n - map\nTown\n - map")
+  reads: List<Read> = [(path, at), ("decoy", decoy_read)]
+  history = history_of(kiosk, reads, [on(1, 18h), on(2)], Zone.new_utc(), daytime())
+  day = time.date(on(1))
+  expect history.verdict(["Ferry"], day) == verdict
+  expect history.days_set_aside(["Ferry"], [day]).has(day) == is_set_aside
+}
+
+test "if the first survey runs past midnight, a visit before it is before the period" {
+  var kiosk = Kiosk(outline)
+  kiosk.read("film", on(1, 11h))
+  surveys = [Survey { ..kiosk.survey(on(2) - 1s), finished: on(2, 1s) }, kiosk.survey(on(3))]
+  history = build(2, Zone.new_utc(), position => surveys[position])
+  expect history.verdict(["Ferry"], history.first_day) == partial
+  expect history.last_opened_before(["Ferry"], history.first_day) == time.date(on(1))
+}
+
 // Returns when Ferry was last opened before day 4. The surveys are on days `first` to 5.
 fn ferry_last_opened(reads: [Read], first: Int, hours: Hours = :always) -> Date? {
   kiosk = Kiosk("! decoy\n- home\nFerry\n - film\n - caption\n - map\nTown\n - map", :every_read)

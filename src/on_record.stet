@@ -65,3 +65,13 @@ pub fn ReadsOnRecord.days_read_while_open(
   times = @by_role.get(:story(story)) else return []
   times.keys().filter(at => hours.is_open_at(at, local)).map(at => day_of(at, local))
 }
+
+pub fn ReadsOnRecord.days_read_while_closed(
+  self,
+  story: Trail,
+  hours: Hours,
+  local: Zone,
+) -> List<Date> {
+  times = @by_role.get(:story(story)) else return []
+  times.keys().filter(at => not hours.is_open_at(at, local)).map(at => day_of(at, local))
+}

@@ -70,10 +70,13 @@ pub fn rows(history: History, days: [Date], quiet_days: QuietDays) -> List<Row> 
   }
 
   // A story is opened on a day only if a file that was its own at both surveys was read that day,
-  // at an open moment.
+  // at an open moment. On the day that the surveys began, the first one can show that alone.
   claim every row in result {
     every at, day in days {
-      if row.verdicts[at] == :opened { history.has_own_read(row.trail, day) }
+      if row.verdicts[at] == :opened {
+        history.has_own_read(row.trail, day)
+          or (history.began_on(day) and history.has_old_read(row.trail, day))
+      }
     }
   }
 
