@@ -1081,6 +1081,71 @@ test "a read before opening on the first survey's day is set aside" with scenari
   })
 }
 
+const films_only = "! decoy.jpg\nFerry\n - ferry.mp4\nNets\n - nets.mp4\nSchool\n - school.mp4"
+
+test "a denied path doesn't take its days' reads off the record" with scenarios {
+  with_kiosk(() => {
+    var kiosk = Kiosk(films_only, :every_read)
+    for day in 1..=8 {
+      save(kiosk.survey_denied(on(day, 5m), if day == 4 { ["school.mp4"] } else { [] }))
+      if day <= 6 { kiosk.read("ferry.mp4", on(day, 11h)) }
+    }
+
+    expected = """
+      Kiosk stories, 2027-03-01 to 2027-03-08
+      These are days on which a story's files were read. They aren't visitor counts.
+
+      Evidence
+        At the latest survey, access times were updated at every read.
+        No read at all is on record for 1 day. The kiosk may have been off, or its times frozen.
+        school.mp4 couldn't be examined, most recently on 2027-03-04, so no story could be judged then.
+
+      Opened
+        Ferry: most recently on 2027-03-06
+
+      Can't be judged
+        Nets: no sign of use, but only 2 of the 7 days needed could be judged
+        School: no sign of use, but only 2 of the 7 days needed could be judged
+
+      March 2027
+                1  2  3  4  5  6  7  8
+        Ferry   X  X  ?  ?  X  X  ?  ?
+        Nets    ?  .  ?  ?  ?  .  ?  ?
+        School  ?  .  ?  ?  ?  .  ?  ?
+
+      X opened    . no sign of use    ? unknown
+
+      """
+    expect run_command("report --surveys log") == CommandResult { stdout: expected }
+  })
+}
+
+test "a read of a replaced file lets the other stories be judged" with scenarios {
+  with_kiosk(() => {
+    var kiosk = Kiosk(films_only, :every_read)
+    for day in 1..=8 {
+      save(kiosk.survey(on(day, 5m)))
+      if day == 5 { kiosk.copy_in("ferry.mp4", on(day, 9h)) }
+      if day <= 6 { kiosk.read("ferry.mp4", on(day, 11h)) }
+    }
+
+    still = `"no read at all is on record, so the kiosk may be off or its times frozen"`
+    outcome = run_command("report --surveys log --from 2027-03-05 --to 2027-03-07 --csv")
+    expect outcome.stdout.lines() == [
+      "story,day,finding (not a visitor count),why unknown",
+      "Ferry,2027-03-05,unknown,its files or its place in the menu changed",
+      "Ferry,2027-03-06,opened,",
+      "Ferry,2027-03-07,unknown,{still}",
+      "Nets,2027-03-05,no sign of use,",
+      "Nets,2027-03-06,no sign of use,",
+      "Nets,2027-03-07,unknown,{still}",
+      "School,2027-03-05,no sign of use,",
+      "School,2027-03-06,no sign of use,",
+      "School,2027-03-07,unknown,{still}",
+    ]
+  })
+}
+
 test "hours that are missing, have a bad line or give no span are refused" with scenarios {
   with_kiosk(() => {
     save_days(Kiosk(four_stories), 2, [("ferry.mp4", on(1, 11h))])
