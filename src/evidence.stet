@@ -75,6 +75,10 @@ spec fn is_on_record(survey: Survey, file: Sighting, at: Moment) -> Bool {
     and state.changed < at <= survey.started
 }
 
+pub spec fn holds_read(survey: Survey, at: Moment) -> Bool {
+  any file in survey.sightings { is_on_record(survey, file, at) }
+}
+
 pub spec fn holds_own_read(survey: Survey, story: Trail, at: Moment) -> Bool {
   any file in survey.sightings {
     is_own(survey, file, story) and is_on_record(survey, file, at)

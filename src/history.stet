@@ -139,6 +139,12 @@ pub spec fn History.has_old_read(self, story: Trail, day: Date) -> Bool {
   @surveys.first() is some(first) and evidence.holds_own_read_on(first, story, day, @hours, @local)
 }
 
+pub spec fn History.has_read_on_record(self, day: Date) -> Bool {
+  any survey in @surveys {
+    any at: Moment { day_of(at, @local) == day and evidence.holds_read(survey, at) }
+  }
+}
+
 pub spec fn History.has_own_read_on_record(self, story: Trail, day: Date) -> Bool {
   any survey in @surveys {
     evidence.holds_own_read_on(survey, story, day, @hours, @local)
@@ -222,7 +228,11 @@ fn History.covers(self, day: Date) -> Bool { @first_day < day < @last_day }
 pub fn History.is_closed(self, day: Date) -> Bool { @hours.is_closed_on(day, @local) }
 
 // A day with no read of any file can't be told from one whose access times were frozen.
-pub fn History.is_still(self, day: Date) -> Bool { @covers(day) and not @live_days.has(day) }
+pub fn History.is_still(self, day: Date) -> Bool {
+  claim if result { not @has_read_on_record(day) }
+
+  @covers(day) and not @live_days.has(day)
+}
 
 pub fn History.verdict(self, story: Trail, day: Date) -> Verdict {
   // A day with a sweep is unknown for every story, whatever else was seen.

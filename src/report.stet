@@ -108,6 +108,13 @@ pub fn rows(history: History, days: [Date], quiet_days: QuietDays) -> List<Row> 
     }
   }
 
+  // No day is unknown for want of a read, if any listed file has one on record.
+  claim every row in result {
+    every at, day in days {
+      if history.has_read_on_record(day) { row.verdicts[at] != :unknown(:still) }
+    }
+  }
+
   // A closed day is shown as closed or as swept, so it counts neither for a story nor against it.
   claim every row in result {
     every at, day in days {
