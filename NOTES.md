@@ -53,6 +53,8 @@ None.
 - A file proves nothing between two surveys if its inode or ctime changed, as after a chmod or a
   backup that restores access times, or if its access time went back or lies in the future.
 - A read while a survey is running proves no visit, since a link could have changed meanwhile.
+- Any listed file's read on record shows that the kiosk was on that day, even if it proves no visit,
+  or the file was first listed later.
 - Reads with no pause of over an hour form a run. A run is a sweep if it has a decoy, 3 stories in 2
   seconds, half the stories in 10 minutes (at least 3, and 20 are always enough), or 90% of the
   files with no decoy left alone. Files that couldn't have shown a read are left out of those

@@ -215,6 +215,9 @@ The rules:
 - **A swept day is unknown.** Each day that a detected sweep touches is unknown for every story. A
   sweep takes in the whole run of reads around its sign, up to a pause of over an hour on each side.
   Gathering the reads and recognizing the signs are only tested.
+- **A day with a read on record isn't said to have none,** in the Evidence or as the reason that it's
+  unknown. That goes for a read of any listed file, at any hour. That a day with none can't show no
+  sign of use is only tested.
 - **Unknown days never count.** A story seems neglected exactly when no day in the period shows it
   opened, and at least `--quiet-days` show no sign of use.
 - **No story in the latest menu is left out.**

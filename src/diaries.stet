@@ -26,8 +26,8 @@ pub fn combine(a: Verdict, b: Verdict) -> Verdict {
   }
 }
 
-// Only the hours can say that a day was closed.
-type Noted = Verdict where it != :closed
+// One story's files can't say that the museum was closed, or that no file at all was read.
+type Noted = Verdict where it != :closed and it != :unknown(:still)
 
 type Diary { days: Map<Date, Noted> = Map(), read_while_closed: Set<Date> = Set() }
 

@@ -75,6 +75,11 @@ pub type History {
         == any survey in @surveys { evidence.holds_own_read(survey, story, at) }
     }
   }
+  claim every survey in @surveys {
+    every at: Moment {
+      if evidence.holds_read(survey, at) { @live_days.has(day_of(at, @local)) }
+    }
+  }
   claim every story: Trail {
     every day: Date {
       if @diaries.is_opened(story, day) {
@@ -141,7 +146,9 @@ pub spec fn History.has_old_read(self, story: Trail, day: Date) -> Bool {
 
 pub spec fn History.has_read_on_record(self, day: Date) -> Bool {
   any survey in @surveys {
-    any at: Moment { day_of(at, @local) == day and evidence.holds_read(survey, at) }
+    any at: Moment {
+      day_of(at, @local) == day and evidence.holds_read(survey, at)
+    }
   }
 }
 
@@ -191,6 +198,11 @@ pub fn build<E>(
 
   for position in 1..count {
     invariant surveys.size == position and surveys[position - 1] == latest
+    invariant every survey in surveys {
+      every at: Moment {
+        if evidence.holds_read(survey, at) { all_reads.has_any(at) }
+      }
+    }
 
     next = load(position)
     read_log.add(next)
@@ -202,6 +214,7 @@ pub fn build<E>(
     latest = next
   }
 
+  live_days.add_all(all_reads.days(local))
   last_day = day_of(latest.started, local)
   found = read_log.find_sweeps()
   History {

@@ -806,6 +806,18 @@ fn Survey.own_reads(self, story: Story) -> List<Moment> {
     .filter_map(file => @read_on_record(file))
 }
 
+test "a day is still just if no file has a read on record" (setup: Setup, events: List<Event>) {
+  world = World.after(setup, events)
+  history = world.history()
+  days_read = world.surveys
+    .flat_map(survey => survey.sightings.filter_map(file => survey.read_on_record(file)))
+    .map(at => world.place.date(at))
+  for day in history.first_day.through(history.last_day) {
+    is_covered = history.first_day < day < history.last_day
+    expect history.is_still(day) == (is_covered and not days_read.has(day))
+  }
+}
+
 // A few days on which only Town is opened, so that any story that wasn't seen opened is neglected.
 const quiet_ending: List<Event> = [
   :next_day,

@@ -17,6 +17,10 @@ pub spec fn ReadsOnRecord.has(self, role: Role, at: Moment) -> Bool {
   @by_role.get(role) is some(times) and times.has(at)
 }
 
+pub spec fn ReadsOnRecord.has_any(self, at: Moment) -> Bool {
+  any role: Role { @has(role, at) }
+}
+
 // A new file's access time only says when it was copied in, and isn't after its ctime.
 fn was_read_by(file: FileState, limit: Moment) -> Bool {
   file.recording.shows_reads and file.changed < file.accessed <= limit
@@ -28,6 +32,10 @@ pub fn ReadsOnRecord.add(edit self, survey: Survey) {
       @has(:story(story), at)
         == ((old self).has(:story(story), at) or evidence.holds_own_read(survey, story, at))
     }
+  }
+
+  claim every at: Moment {
+    if (old self).has_any(at) or evidence.holds_read(survey, at) { @has_any(at) }
   }
 
   files = roles.assign(survey)
@@ -48,6 +56,17 @@ pub fn ReadsOnRecord.add(edit self, survey: Survey) {
       @by_role.get_or_insert(file.role, Set()).add(state.accessed)
     }
   }
+}
+
+// Returns the days with a read of any file, at any hour.
+pub fn ReadsOnRecord.days(self, local: Zone) -> Set<Date> {
+  claim every at: Moment {
+    if @has_any(at) { result.has(day_of(at, local)) }
+  }
+
+  var days = Set<Date>()
+  for _, times in @by_role { days.extend(times.map(at => day_of(at, local))) }
+  days
 }
 
 pub fn ReadsOnRecord.days_read_while_open(
