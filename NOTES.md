@@ -27,7 +27,8 @@ None.
 15. An empty file that nothing reads never hides a sweep that would be caught without it.
 
 ## Other rules
-- The menu is an indented outline. A kiosk's own format has to be converted to that.
+- The menu is an indented outline. A kiosk's own format has to be converted to that, and can be
+  piped in, as by `--menu <(convert)`.
 - A story seems neglected after seven quiet days by default, even if its files have never been seen
   to record a read.
 - The signs of a sweep lean toward calling a busy day unknown, even where that costs a busy kiosk

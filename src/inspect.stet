@@ -7,6 +7,15 @@ import ./menu { Entry, Menu }
 import ./mounts { Mount }
 import ./survey { FileId, FileState, Sighting, Survey }
 
+// A name like /dev/fd/63 can lead to a pipe or a deleted file. That's in no folder, and has no real
+// path, which is reported as denied.
+fn is_in_folder(path: Path, file: unix.Metadata?, folder: Path) -> Bool {
+  io.is_within(path, folder) catch e {
+    may_be_nameless = file?.kind == :pipe or file?.links == 0
+    if may_be_nameless and e.reason is :denied { false } else { fail e }
+  }
+}
+
 // Whether `path` can be reached from the media folder, under this name or another. Nothing says
 // which links lead to a file, so the folder has to be searched.
 pub fn is_among_media(path: Path, media: Path) -> Bool {
@@ -14,7 +23,7 @@ pub fn is_among_media(path: Path, media: Path) -> Bool {
 
   sought = file_details.metadata(path, follow: true)
   has_hard_links = sought is some(file) and file.kind == :file and file.links > 1
-  if io.is_within(path, media) { return true }
+  if is_in_folder(path, sought, media) { return true }
 
   var waiting: List<Path> = [media], listed = Set<FileId>()
   while waiting.pop() is some(place) {
@@ -22,7 +31,7 @@ pub fn is_among_media(path: Path, media: Path) -> Bool {
       found = file_details.metadata(place, follow: true) else continue
       if sought is some(file) and id_of(file) == id_of(found) { return true }
       if found.kind != :folder or not listed.add(id_of(found)) { continue }
-      if io.is_within(path, place) { return true }
+      if is_in_folder(path, sought, place) { return true }
       for name in io.list_names(place) { waiting.push(path_in(place, name)) }
     } catch e {
       // A part that's closed, like lost+found, matters only if the file is known to have other
