@@ -1176,6 +1176,24 @@ test "a file that's media in the latest survey is refused as the hours" with sce
   })
 }
 
+const may_be_media =
+  "the --hours file may be media, and media files are never opened. If it isn't, take a new survey"
+
+test "hours that got a deleted film's inode are refused, with a way out" with scenarios {
+  with_kiosk(() => {
+    write_file("media/nets.mp4", "Tue-Sun 10:00-17:00\n")
+    for _ in 0..2 {
+      expect run_command(survey_command).exit_code == 0
+      wait(24h)
+    }
+
+    // This passes the inode on, as a real disk may by itself.
+    make_hard_link("media/nets.mp4", "hours.txt")
+    remove_file("media/nets.mp4")
+    expect_refusal(hours_command, may_be_media)
+  })
+}
+
 test "a report with nothing to go on is refused" with scenarios {
   with_kiosk(() => {
     write_file("log/notes.txt", "")
