@@ -1194,6 +1194,32 @@ test "hours that got a deleted film's inode are refused, with a way out" with sc
   })
 }
 
+type Fate = kept | deleted | replaced | deleted_and_unlisted
+
+test "a new survey clears refused hours just if they aren't media" with scenarios {
+  (path, fate) = (each("home.jpg", "nets.mp4", "map.png"), each(Fate.all))
+  with_kiosk(() => {
+    write_file("media/{path}", "Tue-Sun 10:00-17:00\n")
+    for _ in 0..2 {
+      expect run_command(survey_command).exit_code == 0
+      wait(24h)
+    }
+
+    make_hard_link("media/{path}", "hours.txt")
+    if fate != :kept { remove_file("media/{path}") }
+    if fate == :replaced { write_file("media/{path}", "x") }
+    if fate == :deleted_and_unlisted { write_file("menu.txt", "Ferry\n - ferry.mp4") }
+    expect_refusal(hours_command, may_be_media)
+
+    expect run_command(survey_command).exit_code == if fate == :deleted { 1 } else { 0 }
+    if fate == :kept {
+      expect_refusal(hours_command, may_be_media)
+    } else {
+      expect run_command(hours_command).exit_code == 0
+    }
+  })
+}
+
 test "a report with nothing to go on is refused" with scenarios {
   with_kiosk(() => {
     write_file("log/notes.txt", "")
