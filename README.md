@@ -256,8 +256,8 @@ surveys, but doesn't limit where it reads, since links in the media folder can l
 - **Nor is the file of hours.** It's proved that it's read only after two checks have passed, which
   are themselves only tested: that it isn't empty, as a decoy could be, and that the latest survey
   didn't see it, under any name. They miss a media file that the survey didn't list or couldn't
-  examine, or that's newer. They can also refuse hours that were saved just after a media file was
-  deleted, until the next survey.
+  examine, or that's newer, so `--hours` would open that. They can also refuse hours that were saved
+  just after a media file was deleted. The message then says to take a new survey, which clears it.
 - **Nothing is replaced or removed.** The compiler checks that the program only makes folders, locks
   one and saves files under new names. Surviving a crash or a power cut is tested on a simulated disk.
 

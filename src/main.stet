@@ -84,8 +84,11 @@ fn read_hours(path: Path) -> Hours {
 }
 
 fn read_hours_unless_media(path: Path, latest: Survey) -> Hours {
+  // This can't be sure, since a deleted media file's inode may have been reused.
   if inspect.was_surveyed(path, latest) {
-    fail error.other("--hours names one of the media files, which are never opened")
+    fail error.other(
+      "--hours may be media, and media files are never opened. If it isn't, take a new survey"
+    )
   }
 
   // An empty file could be a decoy that the survey left out.

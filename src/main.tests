@@ -1162,6 +1162,9 @@ test "hours that are missing, have a bad line or give no span are refused" with 
   })
 }
 
+const may_be_media =
+  "--hours may be media, and media files are never opened. If it isn't, take a new survey"
+
 test "a file that's media in the latest survey is refused as the hours" with scenarios {
   with_kiosk(() => {
     write_file("media/sign.txt", "Tue-Sun 10:00-17:00\n")
@@ -1172,12 +1175,9 @@ test "a file that's media in the latest survey is refused as the hours" with sce
     }
 
     make_hard_link("media/sign.txt", "hours.txt")
-    expect_refusal(hours_command, "--hours names one of the media files, which are never opened")
+    expect_refusal(hours_command, may_be_media)
   })
 }
-
-const may_be_media =
-  "the --hours file may be media, and media files are never opened. If it isn't, take a new survey"
 
 test "hours that got a deleted film's inode are refused, with a way out" with scenarios {
   with_kiosk(() => {
@@ -1199,7 +1199,6 @@ type Fate = kept | deleted | replaced | deleted_and_unlisted
 test "a new survey clears refused hours just if they aren't media" with scenarios {
   (path, fate) = (each("home.jpg", "nets.mp4", "map.png"), each(Fate.all))
   with_kiosk(() => {
-    write_file("media/{path}", "Tue-Sun 10:00-17:00\n")
     for _ in 0..2 {
       expect run_command(survey_command).exit_code == 0
       wait(24h)
@@ -1209,6 +1208,7 @@ test "a new survey clears refused hours just if they aren't media" with scenario
     if fate != :kept { remove_file("media/{path}") }
     if fate == :replaced { write_file("media/{path}", "x") }
     if fate == :deleted_and_unlisted { write_file("menu.txt", "Ferry\n - ferry.mp4") }
+    write_file("hours.txt", "Tue-Sun 10:00-17:00\n")
     expect_refusal(hours_command, may_be_media)
 
     expect run_command(survey_command).exit_code == if fate == :deleted { 1 } else { 0 }
