@@ -11,7 +11,8 @@ Build it with `stet build -o tmp/unopened`, and put that file on the kiosk's PAT
 Describe the kiosk's menu in menu.txt, outside the media folder. A title with titles below it is a
 menu, and any other is a story. Each `-` line names a file that the screen reads, from the top of
 the media folder. List a file everywhere that it's used, so that shared files can be recognized. A
-`#` line is a comment, so to comment out a story, mark its files' lines too.
+`#` line is a comment, so to comment out a story, mark its files' lines too. Otherwise they go to the
+title above, with no warning.
 
     # The home screen's own files come first.
     - home.jpg
@@ -30,7 +31,8 @@ that mounts it read-only.
 
     unopened survey --menu menu.txt --media media --surveys log
 
-Once there are two surveys, ask for a report. It needs only the folder of surveys.
+Once there are two surveys, ask for a report. It needs only the folder of surveys. That folder may
+be a link, but a survey that's moved out of it and linked back stops the report.
 
     unopened report --surveys log
 
@@ -88,6 +90,8 @@ was unknown, or while its disk was frozen. A line with no day doesn't mean that 
   backup would have left the same traces. So the story that's been quiet longest may get no day,
   unless a decoy was already in place then.
 - If any listed path was denied or was a folder in the first survey, none of its access times count.
+  A report on a later period doesn't say so.
+- An incremental backup can pass for the last opening, as when it read a new story's files alone.
 - Nothing records what came before the first survey, so its menu and its mounts are taken to have
   applied then. With `--hours`, the file has to cover those dates too.
 
@@ -147,16 +151,20 @@ The hours can't mend these:
 | Not always kept | lazytime, or a network, overlay or unfamiliar file system | Reads count, but no visit is ruled out |
 | Swept | Many stories read in quick succession, nearly every file read, or a decoy read | That day is unknown for every story |
 
-A decoy is a file that backups read and the kiosk never does. Put one that isn't empty among the
-media, and list it in the menu as `! decoy.jpg`. It's optional, but without one a very busy day can
-be taken for a sweep. A scan that skips the decoy, as an incremental backup does, can still be taken
-for visitors. If a backup reads the files every night, hardly any day can be judged, so leave the
-media out of it.
+A decoy is a file that backups read and the kiosk never does. Put one among the media that isn't
+empty, sparse or a link, and list it in the menu as `! decoy.jpg`. It's optional, but without one a
+very busy day can be taken for a sweep. A scan that skips the decoy, as an incremental backup does,
+can still be taken for visitors. If a backup reads the files every night, hardly any day can be
+judged, so leave the media out of it.
 
 tar skips empty files, so a survey ignores an empty decoy, names it on standard error and exits
 with 1. Any other empty file is surveyed as usual, and its reads count, but it never counts as left
 alone. Surveys that an older build saved can't say what was empty. In those, an empty file still
 counts as left alone, and can make a full backup pass for visitors.
+
+A backup may also skip a sparse file, as `cp -a` and `tar -S` do with one made by `truncate`, or a link
+out of the media folder, as `tar` does. A survey gives no warning of those, and they count as left
+alone. So they can hide a backup that would be caught without them, especially as the decoy.
 
 A listed path that's denied or is a folder could lead to any story's file, so no story is judged on
 either side of the survey that noted it. The report's Evidence ends with the first five such paths,
@@ -171,13 +179,23 @@ Four things that a survey can't see can make a story wrongly seem neglected:
 - `chattr +A` on just its files.
 - A disk that's frozen for part of a day, but not at the surveys on either side.
 
-Before you retire a story, open it yourself, and check that the next day's report shows that.
+So can visits that are taken for a sweep, though its line then says that it may have been opened:
+- With no decoy, each visit to the only quiet story looks like one, if all the rest are used daily.
+- Even with a decoy, so does one visitor who browses three quiet stories within ten minutes, if few
+  others are quiet.
+- Listing new stories can turn a day from weeks ago into one, if their files were read together then.
+
+And so can respelling its title, or that of a menu above it. That starts a new history, and nothing
+ties it to the visits under the old name.
+
+Before you retire a story, open it yourself, and check that the next day's report says that it was
+opened, or may have been.
 
 Three things can make a story wrongly seem opened:
-- A backup that looks like visitors. That can be a partial or incremental one, one that takes over
-  an hour, one whose traces the story's disk lost, or one that had only just begun at the latest
-  survey. It can also be one that missed new files, because they were copied in or changed just as
-  it began, or were moved in later with their folder.
+- A backup that looks like visitors. That can be a partial or incremental one, one that skips sparse
+  files or links, one that takes over an hour, one whose traces the story's disk lost, or one that had
+  only just begun at the latest survey. It can also be one that missed new files, because they were
+  copied in or changed just as it began, or were moved in later with their folder.
 - A file that's shared without a survey seeing it, because the menu leaves out or misspells a use,
   or a link came and went between two surveys. So mend whatever a survey says that it can't examine.
 - Anyone else who reads the story's file, as when staff preview it.
@@ -268,7 +286,9 @@ read every file, and take up to an hour. A day may wrongly show as opened there 
 copied in or changed behind a running backup. Each day that the denied link costs has to name it,
 unless that day looks swept. Under drawn hours, it also checks that the same days are swept as
 without them, and that no opening is added. The day on which a story was last opened has to be one
-with a true visit, with the same exception for backups, and hours mustn't make it later.
+with a true visit, with the same exception for backups, and hours mustn't make it later. A plain
+model of the reads on record checks the day that's printed after "may have been opened", and which
+days have no read at all.
 
 Drawn menus check that listing an empty decoy changes nothing that a survey saves, and that other
 empty files change no sweep if nothing reads them. Drawn ways of copying files in check that a visit
@@ -276,5 +296,6 @@ to them is no sweep, and that a read of them all is one.
 
 Scripts check on the real kernel that surveys raise no open or access event on a media file, even if
 it's an empty decoy or is given as the menu or the hours, that links are recognized, and that real
-reads and a real `tar` are told apart. A report on three years of 5,000 files took 8 seconds and
-490 MB, from 1.1 GB of surveys. With a line of hours for each day, it took 12 seconds and 500 MB.
+reads and a real `tar` are told apart. They also pipe in the menu and the hours. A report on three
+years of 5,000 files took 8 seconds and 490 MB, from 1.1 GB of surveys. With a line of hours for each
+day, it took 12 seconds and 510 MB.
