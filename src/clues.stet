@@ -33,7 +33,7 @@ fn compare_files(before: read File?, after: File, span: Span, gap: Span) -> Find
 }
 
 // The role is part of the key, since a file that was shared for part of the time proves nothing.
-type Files = Map<(Text, Role), File>
+type Files = Map<(Str, Role), File>
 
 // Whether the files that speak for stories are just the survey's own files.
 spec fn are_from(files: Files, survey: Survey) -> Bool {

@@ -6,7 +6,7 @@ import ./survey { FileId, FileState, Sighting, Survey }
 // or may have several owners.
 pub type Role = story(Trail) | decoy | common
 
-pub data File { path: Text, role: Role, state: FileState? }
+pub data File { path: Str, role: Role, state: FileState? }
 
 spec fn is_same_file(a: Sighting, b: Sighting) -> Bool {
   a.path == b.path or (a.state is some(state) and b.state?.id == state.id)

@@ -136,7 +136,7 @@ fn ReadLog.position_of(edit self, source: Source) -> Size {
 }
 
 // Whether the file was in place and unread since its ctime, for all that earlier surveys show.
-fn ReadLog.was_fresh(self, path: Text, file: FileState, before: Look?) -> Bool {
+fn ReadLog.was_fresh(self, path: Str, file: FileState, before: Look?) -> Bool {
   if @outages.any_since(path, file.changed) { return false }
   look = before else return true
   look.at <= file.changed or (look.is_fresh and look.inode == file.id.inode)
