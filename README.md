@@ -213,7 +213,7 @@ The rules:
 - **A shared file proves no visit, and nor does a read while closed.** A story is opened on a day
   only if a file's access time advanced to an open moment of that day, between two surveys in a row.
   At both, the file was the story's own, had the same inode and ctime, and wasn't on a frozen or FAT
-  disk. The next rule is the one exception.
+  disk. The only other way for a story to be opened is by the next rule.
 - **A visit just before the first survey counts.** If that survey has a read of a story's own file on
   record, at an open moment of the day that it started, the story is opened on that day, unless it's
   swept.
