@@ -665,11 +665,9 @@ test "a denied path can make a sweep of visits on a day outside its survey's rea
   var kiosk = Kiosk(numbered_outline(10), :every_read)
   var surveys: List<Survey> = [kiosk.survey(on(1, 5m))]
   kiosk.read_first(3, on(1, 23h + 30m), 1m)
-  for day in 2..=3 { surveys.push(kiosk.survey(on(day, 5m))) }
-  if is_denied {
-    surveys[2].sightings[9].state = none
-    surveys[2].unidentified = ["9"]
-  }
+  surveys.push(kiosk.survey(on(2, 5m)))
+  if is_denied { kiosk.denied = ["9"] }
+  surveys.push(kiosk.survey(on(3, 5m)))
 
   history = build(surveys.size, Zone.new_utc(), position => surveys[position])
   expect history.verdict(["S0"], time.date(on(1))) == verdict

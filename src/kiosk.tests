@@ -9,14 +9,26 @@ pub fn on(day: Int, time_of_day: Duration = 0s) -> Moment {
   time.Date { year: 2027, month: 2, day: 28 }.start_of_day() + 24h * day + time_of_day
 }
 
-pub data Kiosk { outline: Text, files: Map<Text, FileState>, links: Map<Text, Text> = Map() }
+pub data Kiosk {
+  outline: Text,
+  files: Map<Text, FileState>,
+  links: Map<Text, Text> = Map(),
+  denied: List<Text> = [],  // the paths that a survey may not examine
+}
 
-// Every file starts out last read long ago.
-pub fn Kiosk.new(outline: Str, recording: Recording = :daily) -> Kiosk {
+// This is above the simulated machine's own inodes, so a file of hours there isn't taken for media.
+const first_inode = 1000
+
+// Every file was copied in at `installed`, and hasn't been read since.
+pub fn Kiosk.new(
+  outline: Str,
+  recording: Recording = :daily,
+  installed: Moment = on(-100),
+) -> Kiosk {
   var files = Map<Text, FileState>()
-  for inode, entry in menu.parse(outline).entries {
-    id = FileId { device: 1, inode }
-    files[entry.path] = FileState { id, accessed: on(-100), changed: on(-100), recording }
+  for number, entry in menu.parse(outline).entries {
+    id = FileId { device: 1, inode: first_inode + number }
+    files[entry.path] = FileState { id, accessed: installed, changed: installed, recording }
   }
 
   Kiosk { outline, files }
@@ -50,10 +62,11 @@ pub fn Kiosk.copy_in(edit self, path: Str, at: Moment) {
 pub fn Kiosk.survey(self, at: Moment) -> Survey {
   tree = menu.parse(@outline)
   sightings = tree.entries.map(entry => {
-    Sighting { path: entry.path, owner: entry.owner, state: @look_at(entry.path) }
+    state = if @denied.has(entry.path) { none } else { @look_at(entry.path) }
+    Sighting { path: entry.path, owner: entry.owner, state }
   })
 
-  Survey { started: at, finished: at, stories: tree.stories, sightings }
+  Survey { started: at, finished: at, stories: tree.stories, sightings, unidentified: @denied }
 }
 
 // The stories are titled S0, S1 and so on, and their files are named 0, 1 and so on.

@@ -264,15 +264,9 @@ fn save(survey: Survey) {
   write_file("log/{name}", json.encode(survey))
 }
 
-fn kiosk_installed(at: Moment, listed: Str = four_stories, recording: Recording = :daily) -> Kiosk {
-  var kiosk = Kiosk(listed, recording)
-  for _, edit file in kiosk.files { (file.accessed, file.changed) = (at, at) }
-  kiosk
-}
-
 test "a visit twenty minutes after the media was copied in opens its story" with scenarios {
   with_kiosk(() => {
-    var kiosk = kiosk_installed(on(1, 9h))
+    var kiosk = Kiosk(four_stories, installed: on(1, 9h))
     save(kiosk.survey(on(1, 9h + 10m)))
     kiosk.read("ferry.mp4", on(1, 9h + 20m))
     save(kiosk.survey(on(1, 9h + 30m)))
@@ -307,7 +301,7 @@ test "a visit twenty minutes after the media was copied in opens its story" with
 
 test "a visit on the morning after the media was copied in opens its story" with scenarios {
   with_kiosk(() => {
-    var kiosk = kiosk_installed(on(1, 15h))
+    var kiosk = Kiosk(four_stories, installed: on(1, 15h))
     save(kiosk.survey(on(2, 5m)))
     kiosk.read("home.jpg", on(2, 10h))
     kiosk.read("nets.mp4", on(2, 10h + 20s))
@@ -319,7 +313,7 @@ test "a visit on the morning after the media was copied in opens its story" with
 
 test "a slow sweep of media that was just copied in is still a sweep" with scenarios {
   with_kiosk(() => {
-    var kiosk = kiosk_installed(on(1, 9h))
+    var kiosk = Kiosk(four_stories, installed: on(1, 9h))
     save(kiosk.survey(on(1, 9h + 10m)))
     for turn, path in kiosk.files.keys() { kiosk.read(path, on(1, 9h + 20m + 15m * turn)) }
     save(kiosk.survey(on(1, 13h)))
@@ -328,16 +322,6 @@ test "a slow sweep of media that was just copied in is still a sweep" with scena
         + "\nCan't be judged\n  Ferry: a backup or a scan seems to have read the files\n"
     )
   })
-}
-
-// Takes a survey that may not examine these paths.
-fn Kiosk.survey_denied(self, at: Moment, paths: [Text]) -> Survey {
-  var survey = Survey { ..@survey(at), unidentified: copy paths }
-  for edit file in survey.sightings {
-    if paths.has(file.path) { file.state = none }
-  }
-
-  survey
 }
 
 fn lines_under(heading: Str, command: Str) -> List<Text> {
@@ -357,13 +341,13 @@ test "the report names the paths that blanked days of its period" with scenarios
   with_kiosk(() => {
     var kiosk = Kiosk(four_stories, :every_read)
     for day in 1..=8 {
-      denied: List<Text> = match day {
+      kiosk.denied = match day {
         3 => ["school.mp4", "mill.mp4"]
         4 => ["school.mp4"]
         else => []
       }
 
-      save(kiosk.survey_denied(on(day, 5m), denied))
+      save(kiosk.survey(on(day, 5m)))
       for path in ["home.jpg", "ferry.mp4"] { kiosk.read(path, on(day, 11h)) }
     }
 
@@ -411,7 +395,8 @@ test "the report names five paths, and counts the rest" with scenarios {
     var kiosk = Kiosk("- home\n- gone\nMill\n{listed}", :every_read)
     _ = kiosk.files.swap_remove("gone")
     save(kiosk.survey(on(1, 5m)))
-    save(kiosk.survey_denied(on(2, 5m), paths.reversed()))
+    kiosk.denied = paths.reversed()
+    save(kiosk.survey(on(2, 5m)))
 
     var expected: List<Text> = [every_read_line]
     for path in paths[..5] { expected.push(unexamined_line(path, "2027-03-02")) }
@@ -422,10 +407,8 @@ test "the report names five paths, and counts the rest" with scenarios {
 
 const hours_command = "report --surveys log --hours hours.txt"
 
-// Saves a survey just after each midnight from March 1 on, and makes these reads in between. Its
-// inodes aren't those of the simulated machine, which holds the hours.
+// Saves a survey just after each midnight from March 1 on, and makes these reads in between.
 fn save_days(take kiosk: Kiosk, days: Int, reads: [(Text, Moment)]) {
-  for _, edit file in kiosk.files { file.id.inode += 1000 }
   for day in 1..=days {
     for (path, at) in reads.sorted_by(read => read.1) {
       if on(day - 1, 5m) <= at < on(day, 5m) { kiosk.read(path, at) }
@@ -631,7 +614,8 @@ test "hours hide no sweep, even on a closed day, and no unexamined path" with sc
     write_file("hours.txt", "Tue-Sun 10:00-17:00\n")
     var kiosk = Kiosk("! decoy.jpg\n{four_stories}", :every_read)
     for day in 1..=9 {
-      save(kiosk.survey_denied(on(day, 5m), if day == 5 { ["school.mp4"] } else { [] }))
+      kiosk.denied = if day == 5 { ["school.mp4"] } else { [] }
+      save(kiosk.survey(on(day, 5m)))
       if day is 2 | 8 {
         for path in kiosk.files.keys() { kiosk.read(path, on(day, 2h)) }
       }
@@ -707,7 +691,7 @@ fn with_nets_photo() -> Text { four_stories.replace("nets.mp4", "nets.mp4\n - ne
 
 // The media was copied in on 2026-06-01, and Nets was opened on October 20 and November 3.
 fn kiosk_with_a_past(recording: Recording) -> Kiosk {
-  var kiosk = kiosk_installed(on(-272, 12h), "{with_nets_photo()}\n! decoy.jpg", recording)
+  var kiosk = Kiosk("{with_nets_photo()}\n! decoy.jpg", recording, installed: on(-272, 12h))
   kiosk.file("nets.mp4").accessed = on(-131, 14h)
   kiosk.file("nets.jpg").accessed = on(-117, 15h)
   kiosk
@@ -793,8 +777,8 @@ test "a file that was replaced, changed or newly listed shows no last opening" w
       save(kiosk.survey(on(day, 5m)))
       for path in ["home.jpg", "ferry.mp4"] { kiosk.read(path, on(day, 11h)) }
       if day == 2 {
-        edit nets = kiosk.file("nets.mp4")
-        (nets.id.inode, nets.changed, nets.accessed) = (90, on(2, 9h), on(2, 14h))
+        kiosk.copy_in("nets.mp4", on(2, 9h))
+        kiosk.read("nets.mp4", on(2, 14h))
         kiosk.read("mill.mp4", on(2, 16h))
       }
 
@@ -900,7 +884,7 @@ test "a story whose visits all looked like backups may have been opened" with sc
 test "a read of files that went missing is given, unlike a decoy's day or a map" with scenarios {
   with_kiosk(() => {
     with_map = with_nets_photo().replace("mill.mp4", "mill.mp4\n - map.png") + "\n - map.png"
-    var kiosk = kiosk_installed(on(-272, 12h), "! decoy.jpg\n{with_map}", :every_read)
+    var kiosk = Kiosk("! decoy.jpg\n{with_map}", :every_read, installed: on(-272, 12h))
     nets = ["nets.mp4", "nets.jpg"]
     for path in nets { kiosk.read(path, on(-117, 14h)) }
     for day in 1..=13 {
@@ -950,8 +934,7 @@ test "a read of files that went missing is given, unlike a decoy's day or a map"
 test "a read of replaced files is given, unless the museum was closed" with scenarios {
   with_kiosk(() => {
     write_file("hours.txt", "Tue-Sun 10:00-17:00\n")
-    var kiosk = kiosk_installed(on(-272, 12h), with_nets_photo(), :every_read)
-    for _, edit file in kiosk.files { file.id.inode += 1000 }
+    var kiosk = Kiosk(with_nets_photo(), :every_read, installed: on(-272, 12h))
     nets = ["nets.mp4", "nets.jpg"]
     for path in nets { kiosk.read(path, on(-117, 14h)) }
     for day in 1..=13 {
@@ -1004,7 +987,6 @@ test "a read of replaced files is given, unless the museum was closed" with scen
 // in.
 fn save_from_first_evening() {
   var kiosk = kiosk_with_a_past(:every_read)
-  for _, edit file in kiosk.files { file.id.inode += 1000 }
   kiosk.read("mill.mp4", on(1, 8h))
   kiosk.read("nets.mp4", on(1, 11h))
   kiosk.copy_in("school.mp4", on(1, 15h))
@@ -1087,7 +1069,8 @@ test "a denied path doesn't take its days' reads off the record" with scenarios 
   with_kiosk(() => {
     var kiosk = Kiosk(films_only, :every_read)
     for day in 1..=8 {
-      save(kiosk.survey_denied(on(day, 5m), if day == 4 { ["school.mp4"] } else { [] }))
+      kiosk.denied = if day == 4 { ["school.mp4"] } else { [] }
+      save(kiosk.survey(on(day, 5m)))
       if day <= 6 { kiosk.read("ferry.mp4", on(day, 11h)) }
     }
 

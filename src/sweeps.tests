@@ -276,10 +276,13 @@ fn Install.sweeps(self, stories: [Int], pause: Duration) -> List<Sweep> {
     :other_inodes | :overwritten => log.add(kiosk.survey(on(1)))
   }
 
-  for _, edit file in kiosk.files {
-    file.changed = on(2)
-    if @before == :overwritten { continue }
-    (file.id.inode, file.accessed) = (file.id.inode + 100, on(2) - @method.age)
+  for path in kiosk.files.keys() {
+    if @before == :overwritten {
+      kiosk.file(path).changed = on(2)
+    } else {
+      kiosk.copy_in(path, on(2))
+      kiosk.file(path).accessed -= @method.age
+    }
   }
 
   if @is_listed_late { log.add(old_menu.survey(on(2, 20s))) }
@@ -327,9 +330,7 @@ test "a file that looks unread doesn't vouch for a run that it may have missed o
 test "a file that's copied in once a run has begun wasn't left alone by it" {
   sweeps = sweeps_in(numbered_outline(6), (kiosk, day) => if day == 1 {
     kiosk.read_first(5, on(1, 2h), 6m)
-    edit file = kiosk.file("5")
-    copied = on(1, 2h + each(0s, 10m, 5h))
-    (file.id.inode, file.accessed, file.changed) = (100, copied, copied)
+    kiosk.copy_in("5", on(1, 2h + each(0s, 10m, 5h)))
   })
 
   expect sweeps.map(sweep => sweep.span.from) == [on(1, 2h)]
