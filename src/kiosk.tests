@@ -13,7 +13,8 @@ pub data Kiosk {
   outline: Text,
   files: Map<Text, FileState>,
   links: Map<Text, Text> = Map(),
-  denied: List<Text> = [],  // the paths that a survey may not examine
+  denied: List<Text> = [],   // the paths that a survey may not examine
+  missing: List<Text> = [],  // and those that it won't find
 }
 
 // This is above the simulated machine's own inodes, so a file of hours there isn't taken for media.
@@ -53,6 +54,14 @@ pub fn Kiosk.read(edit self, path: Str, at: Moment) {
   if file.recording == :date_only { file.accessed = at.round_down(24h) }
 }
 
+pub fn Kiosk.read_each(edit self, paths: [Text], at: Moment) {
+  for path in paths { @read(path, at) }
+}
+
+pub fn Kiosk.back_up(edit self, at: Moment) {
+  for path in @files.keys() { @read(path, at) }
+}
+
 // Puts a new file in place of the one at `path`.
 pub fn Kiosk.copy_in(edit self, path: Str, at: Moment) {
   edit file = @file(path)
@@ -62,11 +71,31 @@ pub fn Kiosk.copy_in(edit self, path: Str, at: Moment) {
 pub fn Kiosk.survey(self, at: Moment) -> Survey {
   tree = menu.parse(@outline)
   sightings = tree.entries.map(entry => {
-    state = if @denied.has(entry.path) { none } else { @look_at(entry.path) }
+    is_hidden = @denied.has(entry.path) or @missing.has(entry.path)
+    state = if is_hidden { none } else { @look_at(entry.path) }
     Sighting { path: entry.path, owner: entry.owner, state }
   })
 
   Survey { started: at, finished: at, stories: tree.stories, sightings, unidentified: @denied }
+}
+
+// Takes a survey on each of these days. `play` acts out the time from that day's survey to the
+// next.
+pub fn Kiosk.survey_daily(
+  self,
+  first_day: Int,
+  last_day: Int,
+  time_of_day: Duration = 0s,
+  play: fn(edit Kiosk, Int),
+) -> List<Survey> {
+  var kiosk = copy self
+  var surveys: List<Survey> = [kiosk.survey(on(first_day, time_of_day))]
+  for day in first_day..last_day {
+    play(edit kiosk, day)
+    surveys.push(kiosk.survey(on(day + 1, time_of_day)))
+  }
+
+  surveys
 }
 
 // The stories are titled S0, S1 and so on, and their files are named 0, 1 and so on.

@@ -162,26 +162,18 @@ test "a mistake in the menu is reported by its line" with scenarios {
   })
 }
 
-// Saves twelve surveys. The museum is closed on the 8th, and a backup runs early on the 6th.
-fn save_surveys(recording: Recording) {
-  var kiosk = Kiosk(outline, recording)
-  for day in 1..=12 {
-    name = "log/survey-2027-03-{day.zero_pad(2)}T000500.000000Z.json"
-    write_file(name, json.encode(kiosk.survey(on(day, 5m))))
-    if day == 6 {
-      for path in kiosk.files.keys() { kiosk.read(path, on(day, 2h)) }
-    }
-
+// The museum is closed on the 8th, and a backup runs early on the 6th.
+fn save_twelve_days(recording: Recording) {
+  save_days(Kiosk(outline, recording), 12, (kiosk, day) => {
+    if day == 6 { kiosk.back_up(on(day, 2h)) }
     if day != 8 { kiosk.read("home.jpg", on(day, 9h + 1m * day)) }
-    if day is 2 | 10 {
-      for path in ["ferry.mp4", "map.png"] { kiosk.read(path, on(day, 14h)) }
-    }
-  }
+    if day is 2 | 10 { kiosk.read_each(["ferry.mp4", "map.png"], on(day, 14h)) }
+  })
 }
 
 test "the report for curators" with scenarios {
   with_kiosk(() => {
-    save_surveys(:daily)
+    save_twelve_days(:daily)
     expected = """
       Kiosk stories, 2027-03-01 to 2027-03-12
       These are days on which a story's files were read. They aren't visitor counts.
@@ -216,7 +208,7 @@ test "the report for curators" with scenarios {
 
 test "the spreadsheet says why each unknown day is unknown" with scenarios {
   with_kiosk(() => {
-    save_surveys(:daily)
+    save_twelve_days(:daily)
     outcome = run_command("report --surveys log --csv --from 2027-03-02 --to 2027-03-03")
     expect outcome.stdout.lines() == [
       "story,day,finding (not a visitor count),why unknown",
@@ -232,14 +224,14 @@ test "the spreadsheet says why each unknown day is unknown" with scenarios {
 
 test "TZ decides which day a read falls on" with scenarios {
   scenarios.run(main, autostart: false, settings: ["TZ=NZST-12"], () => {
-    save_surveys(:daily)
+    save_twelve_days(:daily)
     expect run_command("report --surveys log").stdout.contains("most recently on 2027-03-11")
   })
 }
 
 test "the period and the days needed decide what seems neglected" with scenarios {
   with_kiosk(() => {
-    save_surveys(:daily)
+    save_twelve_days(:daily)
     command = "report --surveys log --from 2027-03-03 --to 2027-03-09"
     expect run_command(command).stdout.contains("ferry: no sign of use, but only 3 of the 7 days")
     expect run_command("{command} --quiet-days 3").stdout
@@ -249,7 +241,7 @@ test "the period and the days needed decide what seems neglected" with scenarios
 
 test "nothing seems neglected on a disk whose times are frozen" with scenarios {
   with_kiosk(() => {
-    save_surveys(:frozen)
+    save_twelve_days(:frozen)
     text = run_command("report --surveys log --quiet-days 1").stdout
     expect text.contains("Net menders: the disk doesn't keep dependable access times")
     expect text.contains("were frozen (noatime") and not text.contains("neglected")
@@ -339,17 +331,14 @@ fn unexamined_line(path: Str, day: Str) -> Text {
 
 test "the report names the paths that blanked days of its period" with scenarios {
   with_kiosk(() => {
-    var kiosk = Kiosk(four_stories, :every_read)
-    for day in 1..=8 {
+    save_days(Kiosk(four_stories, :every_read), 8, (kiosk, day) => {
+      visit_ferry(edit kiosk, day)
       kiosk.denied = match day {
-        3 => ["school.mp4", "mill.mp4"]
-        4 => ["school.mp4"]
+        2 => ["school.mp4", "mill.mp4"]
+        3 => ["school.mp4"]
         else => []
       }
-
-      save(kiosk.survey(on(day, 5m)))
-      for path in ["home.jpg", "ferry.mp4"] { kiosk.read(path, on(day, 11h)) }
-    }
+    })
 
     expected = """
       Kiosk stories, 2027-03-01 to 2027-03-08
@@ -407,29 +396,28 @@ test "the report names five paths, and counts the rest" with scenarios {
 
 const hours_command = "report --surveys log --hours hours.txt"
 
-// Saves a survey just after each midnight from March 1 on, and makes these reads in between.
-fn save_days(take kiosk: Kiosk, days: Int, reads: [(Text, Moment)]) {
-  for day in 1..=days {
-    for (path, at) in reads.sorted_by(read => read.1) {
-      if on(day - 1, 5m) <= at < on(day, 5m) { kiosk.read(path, at) }
-    }
-
-    save(kiosk.survey(on(day, 5m)))
-  }
+// Saves a survey just after each midnight, from March 1 on unless `first_day` is given.
+fn save_days(kiosk: Kiosk, last_day: Int, first_day: Int = 1, play: fn(edit Kiosk, Int)) {
+  for survey in kiosk.survey_daily(first_day, last_day, 5m, play) { save(survey) }
 }
 
 test "the spreadsheet judges each day by its opening hours" with scenarios {
   with_kiosk(() => {
     write_file("hours.txt", "Mon-Sun 10:00-13:00 14:00-17:00\n2027-03-04 closed\n")
-    save_days(Kiosk(four_stories, :every_read), 5, [
-      ("ferry.mp4", on(2, 10h - 1s)),
-      ("nets.mp4", on(2, 17h)),
-      ("mill.mp4", on(2, 14h)),
-      ("ferry.mp4", on(3, 10h)),
-      ("nets.mp4", on(3, 17h - 1s)),
-      ("school.mp4", on(3, 13h + 30m)),
-      ("mill.mp4", on(4, 11h)),
-    ])
+    save_days(Kiosk(four_stories, :every_read), 5, (kiosk, day) => match day {
+      2 => {
+        kiosk.read("ferry.mp4", on(day, 10h - 1s))
+        kiosk.read("mill.mp4", on(day, 14h))
+        kiosk.read("nets.mp4", on(day, 17h))
+      }
+      3 => {
+        kiosk.read("ferry.mp4", on(day, 10h))
+        kiosk.read("school.mp4", on(day, 13h + 30m))
+        kiosk.read("nets.mp4", on(day, 17h - 1s))
+      }
+      4 => kiosk.read("mill.mp4", on(day, 11h))
+      else => {}
+    })
 
     outcome = run_command("{hours_command} --from 2027-03-02 --to 2027-03-04 --csv")
     expect outcome.stdout.lines() == [
@@ -453,17 +441,11 @@ test "the spreadsheet judges each day by its opening hours" with scenarios {
 // Ferry is visited on each day but Monday. Nets is scanned at night, and Mill is read one evening.
 fn save_scanned_days() {
   write_file("hours.txt", "Tue-Sun 10:00-17:00\n")
-  var reads: List<(Text, Moment)> = [
-    ("nets.mp4", on(2, 3h)),
-    ("mill.mp4", on(4, 20h)),
-    ("nets.mp4", on(9, 3h)),
-  ]
-  for day in 2..=12 {
-    if day == 8 { continue }
-    for path in ["home.jpg", "ferry.mp4"] { reads.push((path, on(day, 11h + 1m * day))) }
-  }
-
-  save_days(Kiosk(four_stories), 13, reads)
+  save_days(Kiosk(four_stories), 13, (kiosk, day) => {
+    if day is 2 | 9 { kiosk.read("nets.mp4", on(day, 3h)) }
+    if day is not 1 | 8 { visit_ferry(edit kiosk, day) }
+    if day == 4 { kiosk.read("mill.mp4", on(day, 20h)) }
+  })
 }
 
 test "a scan at night opens no story, and the report says when it was" with scenarios {
@@ -509,13 +491,13 @@ test "a late opening counts, and a read on a day that's closed is set aside" wit
       2027-03-07 closed
       """
     write_file("hours.txt", text)
-    var reads: List<(Text, Moment)> = [
-      ("nets.mp4", on(3, 20h)),
-      ("ferry.mp4", on(6) - 1s),
-      ("mill.mp4", on(7, 12h)),
-    ]
-    for day in 1..=8 { reads.push(("home.jpg", on(day, 11h))) }
-    save_days(Kiosk(four_stories, :every_read), 9, reads)
+    save_days(Kiosk(four_stories, :every_read), 9, (kiosk, day) => {
+      kiosk.read("home.jpg", on(day, 11h))
+      if day == 3 { kiosk.read("nets.mp4", on(day, 20h)) }
+      if day == 5 { kiosk.read("ferry.mp4", on(day, 24h - 1s)) }
+      if day == 7 { kiosk.read("mill.mp4", on(day, 12h)) }
+    })
+
     expected = """
       Kiosk stories, 2027-03-01 to 2027-03-09
       These are days on which a story's files were read. They aren't visitor counts.
@@ -551,12 +533,14 @@ test "a late opening counts, and a read on a day that's closed is set aside" wit
 test "an opened story's read that's set aside is only in the Evidence" with scenarios {
   with_kiosk(() => {
     write_file("hours.txt", "Tue-Sun 10:00-17:00\n")
-    kiosk = Kiosk("{four_stories}\n - bell.mp3", :every_read)
-    save_days(kiosk, 5, [
-      ("school.mp4", on(2, 11h)),
-      ("bell.mp3", on(2, 20h)),
-      ("home.jpg", on(3, 20h)),
-    ])
+    save_days(Kiosk("{four_stories}\n - bell.mp3", :every_read), 5, (kiosk, day) => {
+      if day == 2 {
+        kiosk.read("school.mp4", on(day, 11h))
+        kiosk.read("bell.mp3", on(day, 20h))
+      }
+
+      if day == 3 { kiosk.read("home.jpg", on(day, 20h)) }
+    })
 
     expect run_command(hours_command).stdout.contains("  School: most recently on 2027-03-02\n")
     expect evidence_in(hours_command) == [
@@ -612,18 +596,11 @@ test "only open days count toward neglect" with scenarios {
 test "hours hide no sweep, even on a closed day, and no unexamined path" with scenarios {
   with_kiosk(() => {
     write_file("hours.txt", "Tue-Sun 10:00-17:00\n")
-    var kiosk = Kiosk("! decoy.jpg\n{four_stories}", :every_read)
-    for day in 1..=9 {
-      kiosk.denied = if day == 5 { ["school.mp4"] } else { [] }
-      save(kiosk.survey(on(day, 5m)))
-      if day is 2 | 8 {
-        for path in kiosk.files.keys() { kiosk.read(path, on(day, 2h)) }
-      }
-
-      if day is 2..=7 {
-        for path in ["home.jpg", "ferry.mp4"] { kiosk.read(path, on(day, 11h)) }
-      }
-    }
+    save_days(Kiosk("! decoy.jpg\n{four_stories}", :every_read), 9, (kiosk, day) => {
+      if day is 2 | 8 { kiosk.back_up(on(day, 2h)) }
+      if day is 2..=7 { visit_ferry(edit kiosk, day) }
+      kiosk.denied = if day == 4 { ["school.mp4"] } else { [] }
+    })
 
     expected = """
       Kiosk stories, 2027-03-01 to 2027-03-09
@@ -660,20 +637,19 @@ test "hours hide no sweep, even on a closed day, and no unexamined path" with sc
 const no_sign = "no sign of use on any day that could be judged"
 const last_opened = "last opened before this period on"
 
-// The home screen is shown, and Ferry is opened, on each of the first `count` days.
-fn ferry_visits(count: Int) -> List<(Text, Moment)> {
-  var reads = List<(Text, Moment)>()
-  for day in 1..=count {
-    for path in ["home.jpg", "ferry.mp4"] { reads.push((path, on(day, 11h + 1m * day))) }
-  }
-
-  reads
+// The visit comes a little later each day, so that even relatime records it.
+fn visit_ferry(edit kiosk: Kiosk, day: Int) {
+  kiosk.read_each(["home.jpg", "ferry.mp4"], on(day, 11h + 1m * day))
 }
 
 test "only a neglected story's line says when it was last opened" with scenarios {
   with_kiosk(() => {
-    reads: List<(Text, Moment)> = [("nets.mp4", on(2, 14h)), ("mill.mp4", on(5, 14h))]
-    save_days(Kiosk(four_stories, :every_read), 6, ferry_visits(5) + reads)
+    save_days(Kiosk(four_stories, :every_read), 6, (kiosk, day) => {
+      visit_ferry(edit kiosk, day)
+      if day == 2 { kiosk.read("nets.mp4", on(day, 14h)) }
+      if day == 5 { kiosk.read("mill.mp4", on(day, 14h)) }
+    })
+
     command = "report --surveys log --from 2027-03-03 --to 2027-03-04 --quiet-days"
     expect lines_under("Seem neglected", "{command} 2") == [
       "Nets: {no_sign} (2 of 2); {last_opened} 2027-03-02",
@@ -687,11 +663,15 @@ test "only a neglected story's line says when it was last opened" with scenarios
   })
 }
 
-fn with_nets_photo() -> Text { four_stories.replace("nets.mp4", "nets.mp4\n - nets.jpg") }
+const with_nets_photo = four_stories.replace("nets.mp4", "nets.mp4\n - nets.jpg")
 
-// The media was copied in on 2026-06-01, and Nets was opened on October 20 and November 3.
+const nets_files: List<Text> = ["nets.mp4", "nets.jpg"]
+
+const last_june = on(-272, 12h)  // 2026-06-01
+
+// Nets was opened on 2026-10-20 and 2026-11-03.
 fn kiosk_with_a_past(recording: Recording) -> Kiosk {
-  var kiosk = Kiosk("{with_nets_photo()}\n! decoy.jpg", recording, installed: on(-272, 12h))
+  var kiosk = Kiosk("{with_nets_photo}\n! decoy.jpg", recording, installed: last_june)
   kiosk.file("nets.mp4").accessed = on(-131, 14h)
   kiosk.file("nets.jpg").accessed = on(-117, 15h)
   kiosk
@@ -699,11 +679,11 @@ fn kiosk_with_a_past(recording: Recording) -> Kiosk {
 
 test "the first survey can say when a neglected story was last opened" with scenarios {
   with_kiosk(() => {
-    var kiosk = kiosk_with_a_past(:daily)
-    for path in ["home.jpg", "ferry.mp4"] { kiosk.read(path, on(-1, 12h)) }
-    kiosk.read("school.mp4", on(-81, 13h))
-    kiosk.file("school.mp4").changed = on(-54, 9h)
-    save_days(kiosk, 10, ferry_visits(9))
+    var start = kiosk_with_a_past(:daily)
+    start.read_each(["home.jpg", "ferry.mp4"], on(-1, 12h))
+    start.read("school.mp4", on(-81, 13h))
+    start.file("school.mp4").changed = on(-54, 9h)
+    save_days(start, 10, visit_ferry)
     expected = """
       Kiosk stories, 2027-03-01 to 2027-03-10
       These are days on which a story's files were read. They aren't visitor counts.
@@ -747,15 +727,19 @@ test "the first survey can say when a neglected story was last opened" with scen
 
 test "the period decides which read was the last before it" with scenarios {
   with_kiosk(() => {
-    var kiosk = kiosk_with_a_past(:every_read)
-    kiosk.read("mill.mp4", on(-81, 13h))
-    reads: List<(Text, Moment)> = [
-      ("nets.mp4", on(2, 14h)),
-      ("nets.mp4", on(5) - 1s),
-      ("school.mp4", on(5)),
-      ("mill.mp4", on(9, 15h)),
-    ]
-    save_days(kiosk, 10, ferry_visits(9) + reads)
+    var start = kiosk_with_a_past(:every_read)
+    start.read("mill.mp4", on(-81, 13h))
+    save_days(start, 10, (kiosk, day) => {
+      visit_ferry(edit kiosk, day)
+      if day == 2 { kiosk.read("nets.mp4", on(day, 14h)) }
+      if day == 4 {
+        kiosk.read("nets.mp4", on(5) - 1s)
+        kiosk.read("school.mp4", on(5))
+      }
+
+      if day == 9 { kiosk.read("mill.mp4", on(day, 15h)) }
+    })
+
     command = "report --surveys log --quiet-days 1"
     expect lines_under("Seem neglected", "{command} --from 2027-03-05 --to 2027-03-08") == [
       "Nets: {no_sign} (4 of 4); {last_opened} 2027-03-04",
@@ -772,25 +756,23 @@ test "the period decides which read was the last before it" with scenarios {
 
 test "a file that was replaced, changed or newly listed shows no last opening" with scenarios {
   with_kiosk(() => {
-    var kiosk = kiosk_with_a_past(:every_read)
-    for day in 1..=7 {
-      save(kiosk.survey(on(day, 5m)))
-      for path in ["home.jpg", "ferry.mp4"] { kiosk.read(path, on(day, 11h)) }
+    save_days(kiosk_with_a_past(:every_read), 7, (kiosk, day) => {
+      visit_ferry(edit kiosk, day)
       if day == 2 {
-        kiosk.copy_in("nets.mp4", on(2, 9h))
-        kiosk.read("nets.mp4", on(2, 14h))
-        kiosk.read("mill.mp4", on(2, 16h))
+        kiosk.copy_in("nets.mp4", on(day, 9h))
+        kiosk.read("nets.mp4", on(day, 14h))
+        kiosk.read("mill.mp4", on(day, 16h))
       }
 
       if day == 3 {
-        kiosk.read("mill.mp4", on(3, 15h))
-        kiosk.file("mill.mp4").changed = on(3, 18h)
+        kiosk.read("mill.mp4", on(day, 15h))
+        kiosk.file("mill.mp4").changed = on(day, 18h)
         kiosk.files["bell.mp3"] = kiosk.file("school.mp4")
         edit bell = kiosk.file("bell.mp3")
-        (bell.id.inode, bell.accessed) = (91, on(3, 20h))
+        (bell.id.inode, bell.accessed) = (91, on(day, 20h))
         kiosk.outline = kiosk.outline.replace("school.mp4", "school.mp4\n - bell.mp3")
       }
-    }
+    })
 
     command = "report --surveys log --from 2027-03-05 --to 2027-03-06 --quiet-days 2"
     expect lines_under("Seem neglected", command) == [
@@ -803,13 +785,11 @@ test "a file that was replaced, changed or newly listed shows no last opening" w
 
 test "a first survey of a frozen disk shows no last opening, even after a thaw" with scenarios {
   with_kiosk(() => {
-    var kiosk = kiosk_with_a_past(:frozen)
-    for day in 1..=7 {
-      save(kiosk.survey(on(day, 5m)))
+    save_days(kiosk_with_a_past(:frozen), 7, (kiosk, day) => {
       for _, edit file in kiosk.files { file.recording = :every_read }
-      for path in ["home.jpg", "ferry.mp4"] { kiosk.read(path, on(day, 11h)) }
-      if day == 2 { kiosk.read("mill.mp4", on(2, 15h)) }
-    }
+      visit_ferry(edit kiosk, day)
+      if day == 2 { kiosk.read("mill.mp4", on(day, 15h)) }
+    })
 
     command = "report --surveys log --from 2027-03-04 --to 2027-03-06 --quiet-days 3"
     expect lines_under("Seem neglected", command) == [
@@ -823,8 +803,12 @@ test "a first survey of a frozen disk shows no last opening, even after a thaw" 
 test "the last opening comes before the last read outside opening hours" with scenarios {
   with_kiosk(() => {
     write_file("hours.txt", "Tue-Sun 10:00-17:00\n")
-    scans: List<(Text, Moment)> = [("nets.mp4", on(4, 3h)), ("mill.mp4", on(5, 3h))]
-    save_days(kiosk_with_a_past(:every_read), 7, ferry_visits(6) + scans)
+    save_days(kiosk_with_a_past(:every_read), 7, (kiosk, day) => {
+      if day == 4 { kiosk.read("nets.mp4", on(day, 3h)) }
+      if day == 5 { kiosk.read("mill.mp4", on(day, 3h)) }
+      visit_ferry(edit kiosk, day)
+    })
+
     (quiet, outside) = ("{no_sign} (5 of 6 open days)", "last read outside opening hours on")
     expect lines_under("Seem neglected", "{hours_command} --quiet-days 4") == [
       "Nets: {quiet}; {last_opened} 2026-11-03; {outside} 2027-03-04",
@@ -836,16 +820,13 @@ test "the last opening comes before the last read outside opening hours" with sc
 
 test "a story whose visits all looked like backups may have been opened" with scenarios {
   with_kiosk(() => {
-    var reads = ferry_visits(14)
-    for day in 1..=14 {
-      reads.push(("mill.mp4", on(day, 13h + 1m * day)))
-      reads.push(("school.mp4", on(day, 15h + 1m * day)))
-      if day is 4 | 11 {
-        for path in ["nets.mp4", "nets.jpg"] { reads.push((path, on(day, 16h + 30m))) }
-      }
-    }
+    save_days(Kiosk(with_nets_photo), 15, (kiosk, day) => {
+      visit_ferry(edit kiosk, day)
+      kiosk.read("mill.mp4", on(day, 13h + 1m * day))
+      kiosk.read("school.mp4", on(day, 15h + 1m * day))
+      if day is 4 | 11 { kiosk.read_each(nets_files, on(day, 16h + 30m)) }
+    })
 
-    save_days(Kiosk(with_nets_photo()), 15, reads)
     expected = """
       Kiosk stories, 2027-03-01 to 2027-03-15
       These are days on which a story's files were read. They aren't visitor counts.
@@ -883,23 +864,16 @@ test "a story whose visits all looked like backups may have been opened" with sc
 
 test "a read of files that went missing is given, unlike a decoy's day or a map" with scenarios {
   with_kiosk(() => {
-    with_map = with_nets_photo().replace("mill.mp4", "mill.mp4\n - map.png") + "\n - map.png"
-    var kiosk = Kiosk("! decoy.jpg\n{with_map}", :every_read, installed: on(-272, 12h))
-    nets = ["nets.mp4", "nets.jpg"]
-    for path in nets { kiosk.read(path, on(-117, 14h)) }
-    for day in 1..=13 {
-      var seen = copy kiosk
-      if day == 6 { seen.files.retain((path, _) => not path.starts_with("nets")) }
-      save(seen.survey(on(day, 5m)))
-
-      for path in ["home.jpg", "ferry.mp4"] { kiosk.read(path, on(day, 11h + 1m * day)) }
-      match day {
-        5 => for path in nets { kiosk.read(path, on(day, 14h)) }
-        9 => for path in kiosk.files.keys() { kiosk.read(path, on(day, 12h)) }
-        11 => kiosk.read("map.png", on(day, 14h))
-        else => {}
-      }
-    }
+    with_map = with_nets_photo.replace("mill.mp4", "mill.mp4\n - map.png") + "\n - map.png"
+    var start = Kiosk("! decoy.jpg\n{with_map}", :every_read, installed: last_june)
+    start.read_each(nets_files, on(-117, 14h))
+    save_days(start, 13, (kiosk, day) => {
+      visit_ferry(edit kiosk, day)
+      if day == 5 { kiosk.read_each(nets_files, on(day, 14h)) }
+      if day == 9 { kiosk.back_up(on(day, 12h)) }
+      if day == 11 { kiosk.read("map.png", on(day, 14h)) }
+      kiosk.missing = if day == 5 { nets_files } else { [] }
+    })
 
     expected = """
       Kiosk stories, 2027-03-01 to 2027-03-13
@@ -934,23 +908,18 @@ test "a read of files that went missing is given, unlike a decoy's day or a map"
 test "a read of replaced files is given, unless the museum was closed" with scenarios {
   with_kiosk(() => {
     write_file("hours.txt", "Tue-Sun 10:00-17:00\n")
-    var kiosk = Kiosk(with_nets_photo(), :every_read, installed: on(-272, 12h))
-    nets = ["nets.mp4", "nets.jpg"]
-    for path in nets { kiosk.read(path, on(-117, 14h)) }
-    for day in 1..=13 {
-      save(kiosk.survey(on(day, 5m)))
-      match day {
-        5 => for path in nets {
-          kiosk.copy_in(path, on(day, 9h))
-          kiosk.read(path, on(day, 14h))
-        }
-        9 => for path in kiosk.files.keys() { kiosk.read(path, on(day, 2h)) }
-        11 => kiosk.read("nets.mp4", on(day, 3h))
-        else => {}
+    var start = Kiosk(with_nets_photo, :every_read, installed: last_june)
+    start.read_each(nets_files, on(-117, 14h))
+    save_days(start, 13, (kiosk, day) => {
+      if day == 5 {
+        for path in nets_files { kiosk.copy_in(path, on(day, 9h)) }
+        kiosk.read_each(nets_files, on(day, 14h))
       }
 
-      for path in ["home.jpg", "ferry.mp4"] { kiosk.read(path, on(day, 11h + 1m * day)) }
-    }
+      if day == 9 { kiosk.back_up(on(day, 2h)) }
+      if day == 11 { kiosk.read("nets.mp4", on(day, 3h)) }
+      visit_ferry(edit kiosk, day)
+    })
 
     expected = """
       Kiosk stories, 2027-03-01 to 2027-03-13
@@ -991,10 +960,7 @@ fn save_from_first_evening() {
   kiosk.read("nets.mp4", on(1, 11h))
   kiosk.copy_in("school.mp4", on(1, 15h))
   save(kiosk.survey(on(1, 18h)))
-  for day in 2..=5 {
-    save(kiosk.survey(on(day, 5m)))
-    for path in ["home.jpg", "ferry.mp4"] { kiosk.read(path, on(day, 11h)) }
-  }
+  save_days(kiosk, 5, first_day: 2, visit_ferry)
 }
 
 test "a visit earlier on the first survey's day opens its story" with scenarios {
@@ -1067,12 +1033,10 @@ const films_only = "! decoy.jpg\nFerry\n - ferry.mp4\nNets\n - nets.mp4\nSchool\
 
 test "a denied path doesn't take its days' reads off the record" with scenarios {
   with_kiosk(() => {
-    var kiosk = Kiosk(films_only, :every_read)
-    for day in 1..=8 {
-      kiosk.denied = if day == 4 { ["school.mp4"] } else { [] }
-      save(kiosk.survey(on(day, 5m)))
+    save_days(Kiosk(films_only, :every_read), 8, (kiosk, day) => {
       if day <= 6 { kiosk.read("ferry.mp4", on(day, 11h)) }
-    }
+      kiosk.denied = if day == 3 { ["school.mp4"] } else { [] }
+    })
 
     expected = """
       Kiosk stories, 2027-03-01 to 2027-03-08
@@ -1105,12 +1069,10 @@ test "a denied path doesn't take its days' reads off the record" with scenarios 
 
 test "a read of a replaced file lets the other stories be judged" with scenarios {
   with_kiosk(() => {
-    var kiosk = Kiosk(films_only, :every_read)
-    for day in 1..=8 {
-      save(kiosk.survey(on(day, 5m)))
+    save_days(Kiosk(films_only, :every_read), 8, (kiosk, day) => {
       if day == 5 { kiosk.copy_in("ferry.mp4", on(day, 9h)) }
       if day <= 6 { kiosk.read("ferry.mp4", on(day, 11h)) }
-    }
+    })
 
     still = `"no read at all is on record, so the kiosk may be off or its times frozen"`
     outcome = run_command("report --surveys log --from 2027-03-05 --to 2027-03-07 --csv")
@@ -1131,7 +1093,7 @@ test "a read of a replaced file lets the other stories be judged" with scenarios
 
 test "hours that are missing, have a bad line or give no span are refused" with scenarios {
   with_kiosk(() => {
-    save_days(Kiosk(four_stories), 2, [("ferry.mp4", on(1, 11h))])
+    save_days(Kiosk(four_stories), 2, (kiosk, day) => kiosk.read("ferry.mp4", on(day, 11h)))
     expect_refusal(hours_command, `"hours.txt": no such file or folder`)
 
     write_file("hours.txt", "# Usual hours\nTue-Sun 10:00-17:00\n\nFri 19:00-01:00\n")
@@ -1208,7 +1170,7 @@ test "a report with nothing to go on is refused" with scenarios {
     write_file("log/notes.txt", "")
     expect_refusal("report --surveys log", "a report needs at least two surveys to compare")
 
-    save_surveys(:daily)
+    save_twelve_days(:daily)
     expect_refusal(
       "report --surveys log --from 2028-01-01",
       "no day in that period was surveyed. Try 2027-03-01 to 2027-03-12",
