@@ -10,7 +10,7 @@ import ./kiosk { Kiosk, on }
 import ./mounts { Recording }
 import ./survey { Survey }
 
-const outline = """
+pub const outline = """
   - home.jpg
   The harbor
     The last ferry
@@ -22,9 +22,9 @@ const outline = """
     - map.png
   """
 
-const survey_command = "survey --menu menu.txt --media media --surveys log"
+pub const survey_command = "survey --menu menu.txt --media media --surveys log"
 
-fn with_kiosk(scene: fn()) {
+pub fn with_kiosk(scene: fn()) {
   scenarios.run(main, autostart: false, () => {
     write_file("/proc/self/mountinfo", "1 0 8:1 / / rw,relatime - ext4 /dev/sda1 rw\n")
     write_file("menu.txt", outline)
@@ -33,60 +33,15 @@ fn with_kiosk(scene: fn()) {
   })
 }
 
-fn saved_surveys() -> Int {
+pub fn survey_on_two_days() {
+  for _ in 0..2 {
+    expect run_command(survey_command).exit_code == 0
+    wait(24h)
+  }
+}
+
+pub fn saved_surveys() -> Int {
   main_host().edit_disk(disk => disk.files.count((name, _) => name.starts_with("log/survey-")))
-}
-
-fn expect_refusal(command: Str, message: Str) {
-  expect run_command(command) == CommandResult { exit_code: 2, stderr: "unopened: {message}\n" }
-}
-
-test "a survey says how access times are kept" with scenarios {
-  with_kiosk(() => {
-    expect run_command(survey_command) == CommandResult {
-      stdout: "Saved a survey of 3 stories.\nAccess times are updated only daily (relatime).\n",
-    }
-
-    expect saved_surveys() == 1
-  })
-}
-
-test "a missing file is reported, and the survey is still saved" with scenarios {
-  with_kiosk(() => {
-    remove_file("media/map.png")
-    outcome = run_command(survey_command)
-    expect outcome.exit_code == 1
-    expect outcome.stderr == "unopened: can't examine map.png: no such file or folder\n"
-    expect saved_surveys() == 1
-  })
-}
-
-const decoy_outline = "! decoy.jpg\nFerry\n  - ferry.mp4\nNets\n  - nets.mp4\n"
-
-const two_stories_saved =
-  "Saved a survey of 2 stories.\nAccess times are updated only daily (relatime).\n"
-
-test "an empty decoy is reported, and the survey is still saved" with scenarios {
-  with_kiosk(() => {
-    write_file("menu.txt", decoy_outline)
-    write_file("media/decoy.jpg", "")
-    expect run_command(survey_command) == CommandResult {
-      exit_code: 1,
-      stdout: two_stories_saved,
-      stderr: "unopened: can't examine decoy.jpg: it's an empty decoy, which a backup may skip\n",
-    }
-
-    expect saved_surveys() == 1
-  })
-}
-
-test "a story's file may be empty" with scenarios {
-  with_kiosk(() => {
-    write_file("menu.txt", decoy_outline)
-    write_file("media/decoy.jpg", "x")
-    write_file("media/ferry.mp4", "")
-    expect run_command(survey_command) == CommandResult { stdout: two_stories_saved }
-  })
 }
 
 test "a visit through a link that the survey can't see opens no other story" with scenarios {
@@ -116,54 +71,14 @@ test "a visit through a link that the survey can't see opens no other story" wit
   })
 }
 
-test "nothing is saved if the media folder isn't there" with scenarios {
-  with_kiosk(() => {
-    outcome = run_command("survey --menu menu.txt --media elsewhere --surveys log")
-    expect outcome.exit_code == 2 and outcome.stderr.ends_with("so no survey was saved\n")
-    expect saved_surveys() == 0
-  })
-}
-
-const keep_outside =
-  "keep the menu and the surveys outside the media folder, and outside whatever it links to"
-
-test "a slip on the command line can't open a media file" with scenarios {
-  with_kiosk(() => {
-    expect_refusal("survey --menu media/nets.mp4 --media media --surveys log", keep_outside)
-    expect_refusal("survey --menu menu.txt --media media --surveys media/log", keep_outside)
-  })
-}
-
-fn make_hard_link(target: Path, at: Path) {
+pub fn make_hard_link(target: Path, at: Path) {
   main_host().edit_disk(disk => {
     with Fs, Disk, FileInfo, FileControl = edit disk { file_details.make_hard_link(target, at) }
   })
 }
 
-test "a hard link to a media file is refused as the menu" with scenarios {
-  with_kiosk(() => {
-    write_file("media/captions/ferry.txt", outline)
-    make_hard_link("media/captions/ferry.txt", "link.txt")
-    expect_refusal("survey --menu link.txt --media media --surveys log", keep_outside)
-  })
-}
-
-test "a menu may have a hard link outside the media folder" with scenarios {
-  with_kiosk(() => {
-    make_hard_link("menu.txt", "snapshot.txt")
-    expect run_command(survey_command).exit_code == 0
-  })
-}
-
-test "a mistake in the menu is reported by its line" with scenarios {
-  with_kiosk(() => {
-    write_file("menu.txt", "Ferry\nFerry")
-    expect_refusal(survey_command, "line 2 of the menu repeats a title in the same menu")
-  })
-}
-
 // The museum is closed on the 8th, and a backup runs early on the 6th.
-fn save_twelve_days(recording: Recording) {
+pub fn save_twelve_days(recording: Recording) {
   save_days(Kiosk(outline, recording), 12, (kiosk, day) => {
     if day == 6 { kiosk.back_up(on(day, 2h)) }
     if day != 8 { kiosk.read("home.jpg", on(day, 9h + 1m * day)) }
@@ -248,7 +163,7 @@ test "nothing seems neglected on a disk whose times are frozen" with scenarios {
   })
 }
 
-const four_stories =
+pub const four_stories =
   "- home.jpg\nFerry\n - ferry.mp4\nNets\n - nets.mp4\nMill\n - mill.mp4\nSchool\n - school.mp4"
 
 fn save(survey: Survey) {
@@ -394,10 +309,10 @@ test "the report names five paths, and counts the rest" with scenarios {
   })
 }
 
-const hours_command = "report --surveys log --hours hours.txt"
+pub const hours_command = "report --surveys log --hours hours.txt"
 
 // Saves a survey just after each midnight, from March 1 on unless `first_day` is given.
-fn save_days(kiosk: Kiosk, last_day: Int, first_day: Int = 1, play: fn(edit Kiosk, Int)) {
+pub fn save_days(kiosk: Kiosk, last_day: Int, first_day: Int = 1, play: fn(edit Kiosk, Int)) {
   for survey in kiosk.survey_daily(first_day, last_day, 5m, play) { save(survey) }
 }
 
@@ -1088,107 +1003,5 @@ test "a read of a replaced file lets the other stories be judged" with scenarios
       "School,2027-03-06,no sign of use,",
       "School,2027-03-07,unknown,{still}",
     ]
-  })
-}
-
-test "hours that are missing, have a bad line or give no span are refused" with scenarios {
-  with_kiosk(() => {
-    save_days(Kiosk(four_stories), 2, (kiosk, day) => kiosk.read("ferry.mp4", on(day, 11h)))
-    expect_refusal(hours_command, `"hours.txt": no such file or folder`)
-
-    write_file("hours.txt", "# Usual hours\nTue-Sun 10:00-17:00\n\nFri 19:00-01:00\n")
-    expect_refusal(hours_command, "line 4 of the hours has a span that doesn't end after it starts")
-    write_file("hours.txt", "Tue-Sun 10:00-17:00\nFri 10:00-17:00 16:00-21:00\n")
-    expect_refusal(hours_command, "line 2 of the hours has spans that overlap or are out of order")
-    for text in ["# Only the day off\nMon closed\n", ""] {
-      write_file("hours.txt", text)
-      expect_refusal(hours_command, "the hours give no span of time in which the museum is open")
-    }
-  })
-}
-
-const may_be_media =
-  "--hours may be media, and media files are never opened. If it isn't, take a new survey"
-
-test "a file that's media in the latest survey is refused as the hours" with scenarios {
-  with_kiosk(() => {
-    write_file("media/sign.txt", "Tue-Sun 10:00-17:00\n")
-    for listed in ["", "- sign.txt\n"] {
-      write_file("menu.txt", "{listed}{outline}")
-      expect run_command(survey_command).exit_code == 0
-      wait(24h)
-    }
-
-    make_hard_link("media/sign.txt", "hours.txt")
-    expect_refusal(hours_command, may_be_media)
-  })
-}
-
-test "hours that got a deleted film's inode are refused, with a way out" with scenarios {
-  with_kiosk(() => {
-    write_file("media/nets.mp4", "Tue-Sun 10:00-17:00\n")
-    for _ in 0..2 {
-      expect run_command(survey_command).exit_code == 0
-      wait(24h)
-    }
-
-    // This passes the inode on, as a real disk may by itself.
-    make_hard_link("media/nets.mp4", "hours.txt")
-    remove_file("media/nets.mp4")
-    expect_refusal(hours_command, may_be_media)
-  })
-}
-
-type Fate = kept | deleted | replaced | deleted_and_unlisted
-
-test "a new survey clears refused hours just if they aren't media" with scenarios {
-  (path, fate) = (each("home.jpg", "nets.mp4", "map.png"), each(Fate.all))
-  with_kiosk(() => {
-    for _ in 0..2 {
-      expect run_command(survey_command).exit_code == 0
-      wait(24h)
-    }
-
-    make_hard_link("media/{path}", "hours.txt")
-    if fate != :kept { remove_file("media/{path}") }
-    if fate == :replaced { write_file("media/{path}", "x") }
-    if fate == :deleted_and_unlisted { write_file("menu.txt", "Ferry\n - ferry.mp4") }
-    write_file("hours.txt", "Tue-Sun 10:00-17:00\n")
-    expect_refusal(hours_command, may_be_media)
-
-    expect run_command(survey_command).exit_code == if fate == :deleted { 1 } else { 0 }
-    if fate == :kept {
-      expect_refusal(hours_command, may_be_media)
-    } else {
-      expect run_command(hours_command).exit_code == 0
-    }
-  })
-}
-
-test "a report with nothing to go on is refused" with scenarios {
-  with_kiosk(() => {
-    write_file("log/notes.txt", "")
-    expect_refusal("report --surveys log", "a report needs at least two surveys to compare")
-
-    save_twelve_days(:daily)
-    expect_refusal(
-      "report --surveys log --from 2028-01-01",
-      "no day in that period was surveyed. Try 2027-03-01 to 2027-03-12",
-    )
-
-    write_file("log/survey-2027-03-04T000500.000000Z.json", "")
-    outcome = run_command("report --surveys log")
-    expect outcome.exit_code == 2 and outcome.stderr.contains(`04T000500.000000Z.json" is damaged`)
-  })
-}
-
-test "whatever fails during a survey, the earlier ones still make a report" with scenarios {
-  with_kiosk(() => {
-    for _ in 0..2 {
-      expect run_command(survey_command).exit_code == 0
-      wait(24h)
-    }
-
-    check_all_or_nothing(survey_command, reads: ["report --surveys log"])
   })
 }
