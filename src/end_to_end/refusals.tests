@@ -3,7 +3,7 @@ import server/scenarios { CommandResult, remove_file, run_command, wait, write_f
 import ../kiosk { Kiosk, on }
 import ../main {
   four_stories, hours_command, make_hard_link, outline, save_days, save_twelve_days, saved_surveys,
-  survey_command, survey_on_two_days, with_kiosk,
+  survey_command, survey_on_two_days, visit_ferry, with_kiosk,
 }
 
 const keep_outside =
@@ -50,6 +50,27 @@ test "a mistake in the menu is reported by its line" with scenarios {
   with_kiosk(() => {
     write_file("menu.txt", "Ferry\nFerry")
     expect_refusal(survey_command, "line 2 of the menu repeats a title in the same menu")
+  })
+}
+
+test "a line that could be a comment or a title is refused" with scenarios {
+  with_kiosk(() => {
+    write_file("menu.txt", "Ferry\n  - ferry.mp4\n#1 Dock\n  - dock.mp4\n")
+    write_file("media/dock.mp4", "d")
+    outcome = run_command(survey_command)
+    expect outcome.exit_code == 2 and outcome.stdout == ""
+    expect outcome.stderr.starts_with("unopened: line 3 of the menu ")
+  })
+}
+
+test "a survey that was cut short stops the report, which names it" with scenarios {
+  with_kiosk(() => {
+    save_days(Kiosk(four_stories), 3, visit_ferry)
+    name = "survey-2027-03-02T000500.000000Z.json"
+    write_file("log/{name}", `{"started": "2027-03-02T00:05:00+00:00", "finished": "2027-0`)
+    outcome = run_command("report --surveys log")
+    expect outcome.exit_code == 2 and outcome.stdout == ""
+    expect outcome.stderr.contains("\"{name}\" is damaged")
   })
 }
 
