@@ -61,7 +61,7 @@ pub type History {
   sweeps: ProofOnly<List<Sweep>>,
 }
   claim @surveys.first() is some(first) and @first_day == day_of(first.finished, @local)
-  claim @began_on(@start_day)
+  claim @first_survey_started_on(@start_day)
   claim @surveys.last() is some(last) and @last_day == day_of(last.started, @local)
   claim are_marked(@sweeps, @swept_days, @local)
   claim @surveys.first() is some(first) and every story: Trail {
@@ -116,7 +116,7 @@ pub spec fn History.is_surveyed(self, day: Date) -> Bool {
     and day_of(first.finished, @local) < day < day_of(last.started, @local)
 }
 
-pub spec fn History.began_on(self, day: Date) -> Bool {
+pub spec fn History.first_survey_started_on(self, day: Date) -> Bool {
   @surveys.first() is some(first) and day_of(first.started, @local) == day
 }
 
@@ -136,25 +136,31 @@ pub spec fn History.was_open_without(self, story: Trail, day: Date) -> Bool {
   }
 }
 
-pub spec fn History.has_own_read(self, story: Trail, day: Date) -> Bool {
+// The surveys have three ways to show that a story's own file was read at an open moment of a day.
+
+// Its access time advanced between two surveys in a row. That's the usual proof of a visit.
+pub spec fn History.has_read_between_surveys(self, story: Trail, day: Date) -> Bool {
   evidence.any_shows_read(@surveys, story, day, @hours, @local)
 }
 
-pub spec fn History.has_old_read(self, story: Trail, day: Date) -> Bool {
+// The first survey has the read on record. That's all there is to go on before the surveys began.
+pub spec fn History.has_read_in_first_survey(self, story: Trail, day: Date) -> Bool {
   @surveys.first() is some(first) and evidence.holds_own_read_on(first, story, day, @hours, @local)
 }
 
-pub spec fn History.has_read_on_record(self, day: Date) -> Bool {
+// Some survey has the read on record. That says only that the story may have been opened.
+pub spec fn History.has_read_in_any_survey(self, story: Trail, day: Date) -> Bool {
+  any survey in @surveys {
+    evidence.holds_own_read_on(survey, story, day, @hours, @local)
+  }
+}
+
+// Whether any listed file has a read on record on this day, at any hour.
+pub spec fn History.has_read_of_any_file(self, day: Date) -> Bool {
   any survey in @surveys {
     any at: Moment {
       day_of(at, @local) == day and evidence.holds_read(survey, at)
     }
-  }
-}
-
-pub spec fn History.has_own_read_on_record(self, story: Trail, day: Date) -> Bool {
-  any survey in @surveys {
-    evidence.holds_own_read_on(survey, story, day, @hours, @local)
   }
 }
 
@@ -242,7 +248,7 @@ pub fn History.is_closed(self, day: Date) -> Bool { @hours.is_closed_on(day, @lo
 
 // A day with no read of any file can't be told from one whose access times were frozen.
 pub fn History.is_still(self, day: Date) -> Bool {
-  claim if result { not @has_read_on_record(day) }
+  claim if result { not @has_read_of_any_file(day) }
 
   @covers(day) and not @live_days.has(day)
 }
@@ -251,10 +257,11 @@ pub fn History.verdict(self, story: Trail, day: Date) -> Verdict {
   // A day with a sweep is unknown for every story, whatever else was seen.
   claim if @has_sweep(day) or @swept_days.has(day) { result == :unknown(:sweep) }
   claim if result == :opened {
-    @has_own_read(story, day) or (@began_on(day) and @has_old_read(story, day))
+    @has_read_between_surveys(story, day)
+      or (@first_survey_started_on(day) and @has_read_in_first_survey(story, day))
   }
 
-  claim if @began_on(day) and @has_old_read(story, day) {
+  claim if @first_survey_started_on(day) and @has_read_in_first_survey(story, day) {
     result == :opened or @swept_days.has(day)
   }
 
@@ -288,13 +295,15 @@ pub fn History.days_set_aside(self, story: Trail, days: [Date]) -> List<Date> {
 // Returns the latest day before `limit` on which the story is known to have been opened.
 pub fn History.last_opened_before(self, story: Trail, limit: Date) -> Date? {
   claim if result is some(day) {
-    day < limit and not @has_sweep(day) and (@has_own_read(story, day) or @has_old_read(story, day))
+    day < limit
+      and not @has_sweep(day)
+      and (@has_read_between_surveys(story, day) or @has_read_in_first_survey(story, day))
   }
 
   claim every day: Date {
     if day < limit
         and not @swept_days.has(day)
-        and (@diaries.is_opened(story, day) or @has_old_read(story, day)) {
+        and (@diaries.is_opened(story, day) or @has_read_in_first_survey(story, day)) {
       result is some(latest) and day <= latest
     }
   }
@@ -306,11 +315,11 @@ pub fn History.last_opened_before(self, story: Trail, limit: Date) -> Date? {
 // Returns the latest of the days with a read on record that a visitor to the story may have made.
 pub fn History.last_possible_opening(self, story: Trail, days: [Date]) -> Date? {
   claim if result is some(day) {
-    days.has(day) and @has_own_read_on_record(story, day) and @swept_days.get(day) != :decoy
+    days.has(day) and @has_read_in_any_survey(story, day) and @swept_days.get(day) != :decoy
   }
 
   claim every day in days {
-    if @has_own_read_on_record(story, day) and @swept_days.get(day) != :decoy {
+    if @has_read_in_any_survey(story, day) and @swept_days.get(day) != :decoy {
       result is some(latest) and day <= latest
     }
   }

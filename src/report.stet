@@ -74,8 +74,9 @@ pub fn rows(history: History, days: [Date], quiet_days: QuietDays) -> List<Row> 
   claim every row in result {
     every at, day in days {
       if row.verdicts[at] == :opened {
-        history.has_own_read(row.trail, day)
-          or (history.began_on(day) and history.has_old_read(row.trail, day))
+        history.has_read_between_surveys(row.trail, day)
+          or (history.first_survey_started_on(day)
+            and history.has_read_in_first_survey(row.trail, day))
       }
     }
   }
@@ -83,7 +84,7 @@ pub fn rows(history: History, days: [Date], quiet_days: QuietDays) -> List<Row> 
   // No visit that the first survey shows on its own day is lost, unless that day is swept.
   claim every row in result {
     every at, day in days {
-      if history.began_on(day) and history.has_old_read(row.trail, day) {
+      if history.first_survey_started_on(day) and history.has_read_in_first_survey(row.trail, day) {
         row.verdicts[at] == :opened or history.swept_days.has(day)
       }
     }
@@ -111,7 +112,7 @@ pub fn rows(history: History, days: [Date], quiet_days: QuietDays) -> List<Row> 
   // No day is unknown for want of a read, if any listed file has one on record.
   claim every row in result {
     every at, day in days {
-      if history.has_read_on_record(day) { row.verdicts[at] != :unknown(:still) }
+      if history.has_read_of_any_file(day) { row.verdicts[at] != :unknown(:still) }
     }
   }
 
@@ -146,7 +147,8 @@ pub fn rows(history: History, days: [Date], quiet_days: QuietDays) -> List<Row> 
   // It never rests on a shared file, a read while closed or a day with a sweep.
   claim every row in result {
     if row.last_opened is some(last) {
-      (history.has_own_read(row.trail, last) or history.has_old_read(row.trail, last))
+      (history.has_read_between_surveys(row.trail, last)
+          or history.has_read_in_first_survey(row.trail, last))
         and not history.has_sweep(last)
     }
   }
@@ -158,7 +160,8 @@ pub fn rows(history: History, days: [Date], quiet_days: QuietDays) -> List<Row> 
         if days.min() is some(first)
             and day < first
             and (verdict == :opened
-              or (history.has_old_read(row.trail, day) and not history.swept_days.has(day))) {
+              or (history.has_read_in_first_survey(row.trail, day)
+                and not history.swept_days.has(day))) {
           row.last_opened is some(last) and day <= last
         }
       }
@@ -170,7 +173,7 @@ pub fn rows(history: History, days: [Date], quiet_days: QuietDays) -> List<Row> 
   claim every row in result {
     every day in days {
       if row.standing == :neglected
-          and history.has_own_read_on_record(row.trail, day)
+          and history.has_read_in_any_survey(row.trail, day)
           and history.swept_days.get(day) != :decoy {
         row.maybe_opened is some(latest) and day <= latest
       }
@@ -181,7 +184,7 @@ pub fn rows(history: History, days: [Date], quiet_days: QuietDays) -> List<Row> 
   claim every row in result {
     if row.maybe_opened is some(day) {
       days.has(day)
-        and history.has_own_read_on_record(row.trail, day)
+        and history.has_read_in_any_survey(row.trail, day)
         and history.swept_days.get(day) != :decoy
     }
   }
