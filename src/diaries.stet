@@ -7,6 +7,7 @@ import ./evidence
 import ./findings { BlindSpot, Doubt, Finding, Span }
 import ./hours { Hours }
 import ./menu { Trail }
+import ./on_record { ReadsOnRecord }
 import ./survey { Survey }
 
 // A verdict holds no number, because an access time can't say how often a file was read.
@@ -63,6 +64,36 @@ fn Diary.note(edit self, days: [Date], verdict: Noted) {
   }
 }
 
+fn Diary.note_read(edit self, at: Moment, hours: Hours, local: Zone) {
+  day = day_of(at, local)
+  if hours.is_open_at(at, local) { @note([day], :opened) } else { @read_while_closed.add(day) }
+}
+
+fn Diary.note_reads_on(edit self, day: Date, times: [Moment], hours: Hours, local: Zone) {
+  claim every other: Date {
+    @is_opened(other)
+      == ((old self).is_opened(other)
+        or (other == day
+          and any at in times { day_of(at, local) == day and hours.is_open_at(at, local) }))
+  }
+
+  claim every other: Date {
+    if (old self).allows_visit(other) { @allows_visit(other) }
+  }
+
+  for done, at in times {
+    invariant every other: Date {
+      @is_opened(other)
+        == ((old self).is_opened(other)
+          or (other == day and any seen in times[..done] {
+            day_of(seen, local) == day and hours.is_open_at(seen, local)
+          }))
+    }
+
+    if day_of(at, local) == day { @note_read(at, hours, local) }
+  }
+}
+
 spec fn is_read_on(finding: Finding, day: Date, hours: Hours, local: Zone) -> Bool {
   finding.read_at is some(at) and day_of(at, local) == day and hours.is_open_at(at, local)
 }
@@ -89,10 +120,7 @@ fn Diary.add(edit self, finding: Finding, surveyed: [Date], hours: Hours, local:
     @note(hours.open_days_of(spot.span, local), :unknown(doubt_from(spot, hours, local)))
   }
 
-  if finding.read_at is some(at) {
-    day = day_of(at, local)
-    if hours.is_open_at(at, local) { @note([day], :opened) } else { @read_while_closed.add(day) }
-  }
+  if finding.read_at is some(at) { @note_read(at, hours, local) }
 }
 
 pub type Diaries { by_story: Map<Trail, Diary> = Map() }
@@ -105,6 +133,41 @@ pub spec fn Diaries.is_opened(self, story: Trail, day: Date) -> Bool {
 
 pub spec fn Diaries.allows_visit(self, story: Trail, at: Moment, local: Zone) -> Bool {
   @by_story.get(story) is some(diary) and diary.allows_visit(day_of(at, local))
+}
+
+pub spec fn Diaries.invents_no_opening(self, surveys: [Survey], hours: Hours, local: Zone) -> Bool {
+  surveys.first() is some(first) and every story: Trail {
+    every day: Date {
+      if @is_opened(story, day) {
+        evidence.any_shows_read(surveys, story, day, hours, local)
+          or evidence.holds_same_day_read(first, story, day, hours, local)
+      }
+    }
+  }
+}
+
+// Whether each visit that the first survey shows on its own day is noted.
+pub spec fn Diaries.has_first_openings(self, surveys: [Survey], hours: Hours, local: Zone) -> Bool {
+  surveys.first() is some(first) and every story: Trail {
+    every day: Date {
+      if evidence.holds_same_day_read(first, story, day, hours, local) { @is_opened(story, day) }
+    }
+  }
+}
+
+pub spec fn Diaries.allows_hidden_visits(
+  self,
+  surveys: [Survey],
+  hours: Hours,
+  local: Zone,
+) -> Bool {
+  every story: Trail {
+    every at: Moment {
+      if evidence.any_could_hide_visit(surveys, story, at) and hours.is_open_at(at, local) {
+        @allows_visit(story, at, local)
+      }
+    }
+  }
 }
 
 fn Diaries.add(edit self, clue: Clue, surveyed: [Date], hours: Hours, local: Zone) {
@@ -175,6 +238,45 @@ pub fn Diaries.add_between(
   }
 
   live_days
+}
+
+// Notes one day's reads on record, as if two surveys had shown them.
+pub fn Diaries.add_reads_on(
+  edit self,
+  day: Date,
+  on_record: ReadsOnRecord,
+  hours: Hours,
+  local: Zone,
+) {
+  claim every story: Trail {
+    every other: Date {
+      @is_opened(story, other)
+        == ((old self).is_opened(story, other)
+          or (other == day and on_record.has_while_open(story, day, hours, local)))
+    }
+  }
+
+  claim every story: Trail {
+    every at: Moment {
+      if (old self).allows_visit(story, at, local) { @allows_visit(story, at, local) }
+    }
+  }
+
+  stories = on_record.stories()
+  for done, story in stories {
+    invariant every trail: Trail {
+      every other: Date {
+        @is_opened(trail, other)
+          == ((old self).is_opened(trail, other)
+            or (other == day
+              and stories[..done].has(trail)
+              and on_record.has_while_open(trail, day, hours, local)))
+      }
+    }
+
+    edit diary = @by_story.get_or_insert(story, Diary {})
+    diary.note_reads_on(day, on_record.times_read(story), hours, local)
+  }
 }
 
 pub fn Diaries.get(self, story: Trail, day: Date) -> Verdict? {

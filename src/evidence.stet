@@ -97,6 +97,17 @@ pub spec fn holds_own_read_on(
   }
 }
 
+// The same, if that's the day on which the survey started.
+pub spec fn holds_same_day_read(
+  survey: Survey,
+  story: Trail,
+  day: Date,
+  hours: Hours,
+  local: Zone,
+) -> Bool {
+  day_of(survey.started, local) == day and holds_own_read_on(survey, story, day, hours, local)
+}
+
 // Whether the file at `path` was the story's own at both surveys, and can't have been read at `at`.
 pub spec fn is_unread(
   earlier: Survey,

@@ -6,6 +6,7 @@ import ./blanks { Blanks }
 import ./calendar { day_of, days_of }
 import ./diaries { Diaries, Verdict, combine }
 import ./evidence
+import ./findings { Span }
 import ./hours { Hours }
 import ./menu { Trail }
 import ./on_record { ReadsOnRecord }
@@ -41,15 +42,22 @@ fn days_swept_by(sweeps: [Sweep], local: Zone) -> Map<Date, Sign> {
   days
 }
 
+spec fn has_days_on_record(days: Set<Date>, surveys: [Survey], local: Zone) -> Bool {
+  every survey in surveys {
+    every at: Moment {
+      if evidence.holds_read(survey, at) { days.has(day_of(at, local)) }
+    }
+  }
+}
+
 pub type History {
-  pub readonly first_day: Date,
-  pub readonly last_day: Date,
+  pub readonly first_day: Date,  // when the first survey finished, and a report can start
+  pub readonly last_day: Date,   // when the latest survey started, and a report has to end
   pub readonly latest: Survey,
   pub readonly swept_days: Map<Date, Sign>,
   pub readonly blanks: Blanks,
   pub readonly hours: Hours,
   local: Zone,
-  start_day: Date,             // before `first_day`, if the first survey ran past midnight
   first_reads: ReadsOnRecord,  // those of the first survey
   all_reads: ReadsOnRecord,
   diaries: Diaries,
@@ -61,7 +69,6 @@ pub type History {
   sweeps: ProofOnly<List<Sweep>>,
 }
   claim @surveys.first() is some(first) and @first_day == day_of(first.finished, @local)
-  claim @first_survey_started_on(@start_day)
   claim @surveys.last() is some(last) and @last_day == day_of(last.started, @local)
   claim are_marked(@sweeps, @swept_days, @local)
   claim @surveys.first() is some(first) and every story: Trail {
@@ -69,31 +76,11 @@ pub type History {
       @first_reads.has(:story(story), at) == evidence.holds_own_read(first, story, at)
     }
   }
-  claim every story: Trail {
-    every at: Moment {
-      @all_reads.has(:story(story), at)
-        == any survey in @surveys { evidence.holds_own_read(survey, story, at) }
-    }
-  }
-  claim every survey in @surveys {
-    every at: Moment {
-      if evidence.holds_read(survey, at) { @live_days.has(day_of(at, @local)) }
-    }
-  }
-  claim every story: Trail {
-    every day: Date {
-      if @diaries.is_opened(story, day) {
-        evidence.any_shows_read(@surveys, story, day, @hours, @local)
-      }
-    }
-  }
-  claim every story: Trail {
-    every at: Moment {
-      if evidence.any_could_hide_visit(@surveys, story, at) and @hours.is_open_at(at, @local) {
-        @diaries.allows_visit(story, at, @local)
-      }
-    }
-  }
+  claim @all_reads.matches(@surveys)
+  claim has_days_on_record(@live_days, @surveys, @local)
+  claim @diaries.invents_no_opening(@surveys, @hours, @local)
+  claim @diaries.has_first_openings(@surveys, @hours, @local)
+  claim @diaries.allows_hidden_visits(@surveys, @hours, @local)
   claim every story: Trail {
     every at: Moment {
       if @hours != :always
@@ -194,8 +181,7 @@ pub fn build<E>(
   }
 
   var latest = load(0), diaries = Diaries(), blanks = Blanks(), live_days = Set<Date>()
-  start_day = day_of(latest.started, local)
-  first_day = day_of(latest.finished, local)
+  first_survey = Span { from: latest.started, to: latest.finished }
   var absences = Absences(), read_log = ReadLog(), all_reads = ReadsOnRecord()
   read_log.add(latest)
   all_reads.add(latest)
@@ -220,18 +206,33 @@ pub fn build<E>(
     latest = next
   }
 
+  prove every story: Trail {
+    every day: Date {
+      first_reads.has_while_open(story, day, hours, local)
+        == evidence.holds_own_read_on(surveys[0], story, day, hours, local)
+    }
+  }
+
+  // No two surveys show a visit just before the first, so that one speaks alone for its own day.
+  // This comes last, since stories that have left the menu are listed as their diaries were begun.
+  diaries.add_reads_on(day_of(first_survey.from, local), first_reads, hours, local)
   live_days.add_all(all_reads.days(local))
-  last_day = day_of(latest.started, local)
+
+  prove all_reads.matches(surveys)
+  prove has_days_on_record(live_days, surveys, local)
+  prove diaries.invents_no_opening(surveys, hours, local)
+  prove diaries.has_first_openings(surveys, hours, local)
+  prove diaries.allows_hidden_visits(surveys, hours, local)
+
   found = read_log.find_sweeps()
   History {
-    first_day,
-    last_day,
+    first_day: day_of(first_survey.to, local),
+    last_day: day_of(latest.started, local),
     latest,
     swept_days: days_swept_by(found, local),
     blanks,
     hours,
     local,
-    start_day,
     first_reads,
     all_reads,
     diaries,
@@ -271,9 +272,6 @@ pub fn History.verdict(self, story: Trail, day: Date) -> Verdict {
 
   if @swept_days.has(day) { return :unknown(:sweep) }
   if @is_closed(day) { return :closed }
-  if day == @start_day and @first_reads.days_read_while_open(story, @hours, @local).has(day) {
-    return :opened
-  }
 
   noted = @diaries.get(story, day) else return :unknown(:not_surveyed)
   if noted == :opened { return :opened }
@@ -284,12 +282,7 @@ pub fn History.verdict(self, story: Trail, day: Date) -> Verdict {
 
 // Returns those of the days with a read that would have opened the story, but for the hours.
 pub fn History.days_set_aside(self, story: Trail, days: [Date]) -> List<Date> {
-  var read_while_closed = Set.of(@diaries.days_read_while_closed(story, days))
-  if @first_reads.days_read_while_closed(story, @hours, @local).has(@start_day) {
-    read_while_closed.add(@start_day)
-  }
-
-  days.filter(day => read_while_closed.has(day) and not @swept_days.has(day))
+  @diaries.days_read_while_closed(story, days).filter(day => not @swept_days.has(day))
 }
 
 // Returns the latest day before `limit` on which the story is known to have been opened.

@@ -21,6 +21,28 @@ pub spec fn ReadsOnRecord.has_any(self, at: Moment) -> Bool {
   any role: Role { @has(role, at) }
 }
 
+pub spec fn ReadsOnRecord.has_while_open(
+  self,
+  story: Trail,
+  day: Date,
+  hours: Hours,
+  local: Zone,
+) -> Bool {
+  any at: Moment {
+    @has(:story(story), at) and day_of(at, local) == day and hours.is_open_at(at, local)
+  }
+}
+
+// Whether each story has just the reads of its own files that these surveys hold.
+pub spec fn ReadsOnRecord.matches(self, surveys: [Survey]) -> Bool {
+  every story: Trail {
+    every at: Moment {
+      @has(:story(story), at)
+        == any survey in surveys { evidence.holds_own_read(survey, story, at) }
+    }
+  }
+}
+
 // A new file's access time only says when it was copied in, and isn't after its ctime.
 fn was_read_by(file: FileState, limit: Moment) -> Bool {
   file.recording.shows_reads and file.changed < file.accessed <= limit
@@ -69,28 +91,26 @@ pub fn ReadsOnRecord.days(self, local: Zone) -> Set<Date> {
   days
 }
 
+pub fn ReadsOnRecord.stories(self) -> List<Trail> {
+  claim every story: Trail { result.has(story) == @by_role.has(:story(story)) }
+
+  @by_role.keys().filter_map(role => if role is :story(story) { story } else { none })
+}
+
+pub fn ReadsOnRecord.times_read(self, story: Trail) -> List<Moment> {
+  claim every at: Moment { result.has(at) == @has(:story(story), at) }
+
+  times = @by_role.get(:story(story)) else return []
+  times.keys()
+}
+
 pub fn ReadsOnRecord.days_read_while_open(
   self,
   story: Trail,
   hours: Hours,
   local: Zone,
 ) -> List<Date> {
-  claim every day: Date {
-    result.has(day) == any at: Moment {
-      @has(:story(story), at) and day_of(at, local) == day and hours.is_open_at(at, local)
-    }
-  }
+  claim every day: Date { result.has(day) == @has_while_open(story, day, hours, local) }
 
-  times = @by_role.get(:story(story)) else return []
-  times.keys().filter(at => hours.is_open_at(at, local)).map(at => day_of(at, local))
-}
-
-pub fn ReadsOnRecord.days_read_while_closed(
-  self,
-  story: Trail,
-  hours: Hours,
-  local: Zone,
-) -> List<Date> {
-  times = @by_role.get(:story(story)) else return []
-  times.keys().filter(at => not hours.is_open_at(at, local)).map(at => day_of(at, local))
+  @times_read(story).filter(at => hours.is_open_at(at, local)).map(at => day_of(at, local))
 }

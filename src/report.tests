@@ -33,6 +33,14 @@ test "a story that has left the menu is listed only for the days that it was the
   expect rows(six_days(), [date(4)], 7).map(row => row.trail[0]) == ["Ferry"]
 }
 
+test "stories that have left the menu keep their order, whichever was opened first" {
+  var kiosk = Kiosk("Mill\n - wheel\nFerry\n - film")
+  kiosk.read(each("wheel", "film"), on(1, 11h))
+  surveys = [kiosk.survey(on(1, 18h)), Kiosk("Nets").survey(on(2))]
+  past = history.build(2, Zone.new_utc(), position => surveys[position])
+  expect rows(past, [date(1)], 7).map(row => row.trail[0]) == ["Nets", "Mill", "Ferry"]
+}
+
 // These are in byte order, which is neither the alphabet's nor that of the numbers.
 table Denied | path: Str {
   zoo        | "Zoo"
