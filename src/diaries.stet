@@ -123,7 +123,12 @@ fn Diary.add(edit self, finding: Finding, surveyed: [Date], hours: Hours, local:
   if finding.read_at is some(at) { @note_read(at, hours, local) }
 }
 
-pub type Diaries { by_story: Map<Trail, Diary> = Map() }
+pub type Diaries {
+  by_story: Map<Trail, Diary> = Map(),
+
+  // The days to which an access time advanced between two surveys, for any file and at any hour.
+  pub readonly days_advanced: Set<Date> = Set(),
+}
 
 pub fn Diaries.new() -> Diaries { Diaries {} }
 
@@ -193,14 +198,7 @@ fn Diaries.add(edit self, clue: Clue, surveyed: [Date], hours: Hours, local: Zon
   }
 }
 
-// Returns the days with a read of any file, at any hour.
-pub fn Diaries.add_between(
-  edit self,
-  earlier: Survey,
-  later: Survey,
-  hours: Hours,
-  local: Zone,
-) -> Set<Date> {
+pub fn Diaries.add_between(edit self, earlier: Survey, later: Survey, hours: Hours, local: Zone) {
   claim every story: Trail {
     every day: Date {
       if @is_opened(story, day) {
@@ -221,7 +219,6 @@ pub fn Diaries.add_between(
   }
 
   surveyed = days_of(Span { from: earlier.started, to: later.finished }, local)
-  var live_days = Set<Date>()
   found = clues.between(earlier, later)
   for done, clue in found {
     invariant every story: Trail {
@@ -233,11 +230,9 @@ pub fn Diaries.add_between(
       }
     }
 
-    if clue.finding.read_at is some(at) { live_days.add(day_of(at, local)) }
+    if clue.finding.read_at is some(at) { @days_advanced.add(day_of(at, local)) }
     @add(clue, surveyed, hours, local)
   }
-
-  live_days
 }
 
 // Notes one day's reads on record, as if two surveys had shown them.

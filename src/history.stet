@@ -59,10 +59,10 @@ pub type History {
   pub readonly hours: Hours,
   local: Zone,
   first_reads: ReadsOnRecord,  // those of the first survey
-  all_reads: ReadsOnRecord,
+  all_reads: ReadsOnRecord,    // those of every survey
   diaries: Diaries,
   absences: Absences,
-  live_days: Set<Date>,  // the days with a read of any file on record
+  live_days: Set<Date>,  // the days on which some read shows that the kiosk was on
 
   // What it was built from, for the claims to refer to.
   surveys: ProofOnly<List<Survey>>,
@@ -180,7 +180,7 @@ pub fn build<E>(
     last ReadLog.find_sweeps returned found and found == result.sweeps
   }
 
-  var latest = load(0), diaries = Diaries(), blanks = Blanks(), live_days = Set<Date>()
+  var latest = load(0), diaries = Diaries(), blanks = Blanks()
   first_survey = Span { from: latest.started, to: latest.finished }
   var absences = Absences(), read_log = ReadLog(), all_reads = ReadsOnRecord()
   read_log.add(latest)
@@ -199,7 +199,7 @@ pub fn build<E>(
     next = load(position)
     read_log.add(next)
     all_reads.add(next)
-    live_days.add_all(diaries.add_between(latest, next, hours, local))
+    diaries.add_between(latest, next, hours, local)
     blanks.add_between(latest, next, local)
     if hours is :given(_) { absences.add_between(latest, next, hours, local) }
     spec surveys = surveys + [next]
@@ -216,7 +216,10 @@ pub fn build<E>(
   // No two surveys show a visit just before the first, so that one speaks alone for its own day.
   // This comes last, since stories that have left the menu are listed as their diaries were begun.
   diaries.add_reads_on(day_of(first_survey.from, local), first_reads, hours, local)
-  live_days.add_all(all_reads.days(local))
+
+  // Neither of these covers the other. A file that was replaced can't be compared, but its read is
+  // on record. One whose ctime is in the future has none on record, but its access time advances.
+  live_days = all_reads.days(local).union(diaries.days_advanced)
 
   prove all_reads.matches(surveys)
   prove has_days_on_record(live_days, surveys, local)

@@ -80,7 +80,7 @@ pub fn ReadsOnRecord.add(edit self, survey: Survey) {
   }
 }
 
-// Returns the days with a read of any file, at any hour.
+// Returns the days with a read on record, whoever uses the file and whatever the hour.
 pub fn ReadsOnRecord.days(self, local: Zone) -> Set<Date> {
   claim every at: Moment {
     if @has_any(at) { result.has(day_of(at, local)) }
