@@ -10,8 +10,9 @@ import ./findings { Span }
 import ./hours { Hours }
 import ./menu { Trail }
 import ./on_record { ReadsOnRecord }
+import ./read_log { ReadLog }
 import ./survey { Survey }
-import ./sweeps { ReadLog, Sign, Sweep }
+import ./sweeps { Sign, Sweep }
 
 spec fn are_marked(sweeps: [Sweep], marked: Map<Date, Sign>, local: Zone) -> Bool {
   every sweep in sweeps {
@@ -176,14 +177,12 @@ pub fn build<E>(
     result.surveys.size == count and identical(result.local, local) and result.hours == hours
   }
 
-  claim if succeeds {
-    last ReadLog.find_sweeps returned found and found == result.sweeps
-  }
+  claim if succeeds { last sweeps.find returned found and found == result.sweeps }
 
   var latest = load(0), diaries = Diaries(), blanks = Blanks()
   first_survey = Span { from: latest.started, to: latest.finished }
-  var absences = Absences(), read_log = ReadLog(), all_reads = ReadsOnRecord()
-  read_log.add(latest)
+  var absences = Absences(), log = ReadLog(), all_reads = ReadsOnRecord()
+  log.add(latest)
   all_reads.add(latest)
   first_reads = all_reads
   spec var surveys: List<Survey> = [latest]
@@ -197,7 +196,7 @@ pub fn build<E>(
     }
 
     next = load(position)
-    read_log.add(next)
+    log.add(next)
     all_reads.add(next)
     diaries.add_between(latest, next, hours, local)
     blanks.add_between(latest, next, local)
@@ -227,7 +226,7 @@ pub fn build<E>(
   prove diaries.has_first_openings(surveys, hours, local)
   prove diaries.allows_hidden_visits(surveys, hours, local)
 
-  found = read_log.find_sweeps()
+  found = sweeps.find(log)
   History {
     first_day: day_of(first_survey.to, local),
     last_day: day_of(latest.started, local),

@@ -2,7 +2,8 @@ import system { FakeDisk, FileTime }
 import tasks
 import ./kiosk { Kiosk, numbered_outline, on }
 import ./mounts { Recording }
-import ./sweeps { ReadLog, Sweep }
+import ./read_log { ReadLog }
+import ./sweeps { Sweep }
 
 with Fs, Disk, FileInfo, FileControl = FakeDisk.new()
 
@@ -145,7 +146,7 @@ fn sweeps_after(outline: Str, recording: Recording, events: [Event]) -> List<Swe
   }
 
   log.add(kiosk.survey(now + 1s))
-  log.find_sweeps()
+  sweeps.find(log)
 }
 
 test "empty files that nothing reads change no sweep" (

@@ -1,3 +1,4 @@
+// These test read_log.stet too, by the sweeps that are found from it.
 import ./kiosk { Kiosk, numbered_outline, on }
 import ./mounts { Recording }
 
@@ -14,7 +15,7 @@ fn sweeps_in(
     log.add(kiosk.survey(on(day + 1)))
   }
 
-  log.find_sweeps()
+  find(log)
 }
 
 fn signs_of(outline: Str, stories_read: Int, pause: Duration) -> List<Sign> {
@@ -118,7 +119,7 @@ test "a backup is caught when a frozen disk hid most of it" {
   log.add(kiosk.survey(on(3)))
   kiosk.read("9", on(3, 1m))
   log.add(kiosk.survey(on(4)))
-  expect log.find_sweeps().map(sweep => sweep.span.from) == [on(3, 1m)]
+  expect find(log).map(sweep => sweep.span.from) == [on(3, 1m)]
 }
 
 test "a read of a decoy is a sweep, even if a chmod follows it" {
@@ -207,7 +208,7 @@ test "a backup is caught when a network disk kept no trace of half of it" {
   log.add(kiosk.survey(on(1)))
   kiosk.read_first(10, on(1, 2h), 5m)
   log.add(kiosk.survey(on(2)))
-  expect log.find_sweeps().map(sweep => sweep.span.from) == [on(1, 2h)]
+  expect find(log).map(sweep => sweep.span.from) == [on(1, 2h)]
 }
 
 table Fate | recording: Recording | is_kept: Bool {
@@ -228,7 +229,7 @@ test "a backup of a story on a good disk is caught, whatever the others lose" (f
   }
 
   log.add(kiosk.survey(on(2)))
-  expect log.find_sweeps().map(sweep => sweep.span.from) == [on(1, 2h)]
+  expect find(log).map(sweep => sweep.span.from) == [on(1, 2h)]
 }
 
 test "a visit to a story on a disk that may lose times isn't a sweep" {
@@ -289,7 +290,7 @@ fn Install.sweeps(self, stories: [Int], pause: Duration) -> List<Sweep> {
   if @is_surveyed { log.add(kiosk.survey(on(2, 30s * @until_read))) }
   for turn, story in stories { kiosk.read("{story}", @first_read() + pause * turn) }
   log.add(kiosk.survey(@first_read() + pause * (stories.size - 1) + 1m * @until_survey))
-  log.find_sweeps()
+  find(log)
 }
 
 test "visits to some new files are no sweep, however they were copied in" (install: Install) {
@@ -324,7 +325,7 @@ test "a file that looks unread doesn't vouch for a run that it may have missed o
   log.add(troubled.survey(on(2)))
   kiosk.read_first(5, on(2, 2h), 6m)
   log.add(kiosk.survey(on(3)))
-  expect log.find_sweeps().map(sweep => sweep.span.from) == [on(2, 2h)]
+  expect find(log).map(sweep => sweep.span.from) == [on(2, 2h)]
 }
 
 test "a file that's copied in once a run has begun wasn't left alone by it" {
