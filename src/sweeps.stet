@@ -52,12 +52,12 @@ fn sign_in(log: ReadLog, run: [Read]) -> Sign? {
   if touched.any(source => log.is_decoy(source)) { return :decoy }
   if not touched.any(source => log.is_story(source)) { return none }
 
-  untouched = log.untouched_by(run)
-  if is_burst(log, run, stories: count_stories(log, touched + untouched)) { return :burst }
+  left_alone = log.left_alone_by(run)
+  if is_burst(log, run, stories: count_stories(log, touched + left_alone)) { return :burst }
 
   // Only a decoy that was left alone tells a very busy day from a slow sweep.
-  if untouched.any(source => log.is_decoy(source)) { return none }
-  if touched.size * 100 >= (touched.size + untouched.size) * blanket_percent { return :blanket }
+  if left_alone.any(source => log.is_decoy(source)) { return none }
+  if touched.size * 100 >= (touched.size + left_alone.size) * blanket_percent { return :blanket }
   none
 }
 
