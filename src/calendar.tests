@@ -1,6 +1,4 @@
-import ./kiosk { on }
-
-fn zone_of(rule: Str) -> Zone { zone.parse_posix(rule) else panic("it's a valid rule") }
+import ./kiosk { on, zone_of }
 
 fn days_between(from: Moment, to: Moment, local: Zone) -> Set<Int> {
   Set.of(days_of(Span { from, to }, local).map(date => Int(date.day)))

@@ -1,7 +1,7 @@
 import time
 import ./findings { Span }
 import ./hours_file
-import ./kiosk { Kiosk, numbered_outline, on }
+import ./kiosk { Kiosk, date_of, numbered_outline, offset_of, on, zone_of }
 import ./mounts { Recording }
 import ./report
 import ./survey { FileState, Sighting }
@@ -11,12 +11,21 @@ const outline = "- home\nFerry\n - film\n - caption\nMill\n - wheel"
 
 type Read = (Text, Moment)
 
-fn history_of(
+pub fn history_of(
+  surveys: [Survey],
+  hours: Hours = :always,
+  local: Zone = Zone.new_utc(),
+) -> History {
+  build(surveys.size, local, position => surveys[position], hours)
+}
+
+// Makes the reads, and takes a survey at each of the times in `surveys`.
+fn history_after(
   take kiosk: Kiosk,
   reads: [Read],
   surveys: [Moment],
-  local: Zone,
   hours: Hours = :always,
+  local: Zone = Zone.new_utc(),
 ) -> History {
   var taken = List<Survey>(), waiting = reads.sorted_by(read => read.1).reversed()
   for at in surveys {
@@ -28,7 +37,7 @@ fn history_of(
     taken.push(kiosk.survey(at))
   }
 
-  build(taken.size, local, position => taken[position], hours)
+  history_of(taken, hours, local)
 }
 
 // Returns Ferry's verdicts for days 1 to 5. The home screen is shown a little later each day, so
@@ -42,14 +51,14 @@ fn ferry_days(
 ) -> List<Verdict> {
   var all_reads = copy reads
   for day in 1..=5 { all_reads.push(("home", on(day, 8h + 1m * day))) }
-  history = history_of(
+  history = history_after(
     Kiosk(outline, recording),
     all_reads,
     survey_days.map(day => on(day, 5m)),
-    local,
     hours,
+    local,
   )
-  [1, 2, 3, 4, 5].map(day => history.verdict(["Ferry"], time.date(on(day))))
+  [1, 2, 3, 4, 5].map(day => history.verdict(["Ferry"], date_of(day)))
 }
 
 const partial: Verdict = :unknown(:not_surveyed)
@@ -63,8 +72,8 @@ test "an empty file can prove a visit, and rule one out" {
   var kiosk = Kiosk(outline, :every_read)
   kiosk.file("wheel").is_empty = true
   (path, verdict) = each(("wheel", Verdict.opened), ("home", Verdict.unopened))
-  history = history_of(kiosk, [(path, on(2, 11h))], [on(1), on(2), on(3)], Zone.new_utc())
-  expect history.verdict(["Mill"], time.date(on(2))) == verdict
+  history = history_after(kiosk, [(path, on(2, 11h))], [on(1), on(2), on(3)])
+  expect history.verdict(["Mill"], date_of(2)) == verdict
 }
 
 test "under relatime, a read leaves the next day unknown" {
@@ -82,13 +91,12 @@ test "a frozen disk gives no verdict" {
 }
 
 test "times that never move give no verdict, whatever the mount says" {
-  history = history_of(Kiosk(outline), [], [on(1), on(2), on(3)], Zone.new_utc())
-  expect history.verdict(["Ferry"], time.date(on(2))) == :unknown(:still)
+  history = history_after(Kiosk(outline), [], [on(1), on(2), on(3)])
+  expect history.verdict(["Ferry"], date_of(2)) == :unknown(:still)
 }
 
 test "days are the museum's, and not UTC's" {
-  tokyo = zone.parse_posix("JST-9") else panic("it's a valid rule")
-  expect ferry_days(:every_read, [("film", on(2, 16h))], local: tokyo)
+  expect ferry_days(:every_read, [("film", on(2, 16h))], local: zone_of("JST-9"))
     == [partial, :unknown(:hidden), :opened, :unopened, partial]
 }
 
@@ -148,8 +156,8 @@ test "a closed day is closed whatever was read, even at either end of the survey
 test "a day can be quiet only if something was read on it, at any hour" {
   (day, verdict) = each((2, Verdict.unopened), (1, Verdict.unknown(:still)))
   reads: List<Read> = [("home", on(day, 3h))]
-  history = history_of(Kiosk(outline), reads, [on(1), on(2), on(3)], Zone.new_utc(), daytime())
-  expect history.verdict(["Ferry"], time.date(on(2))) == verdict
+  history = history_after(Kiosk(outline), reads, [on(1), on(2), on(3)], daytime())
+  expect history.verdict(["Ferry"], date_of(2)) == verdict
 }
 
 test "a doubt that's over before opening costs nothing" {
@@ -159,8 +167,8 @@ test "a doubt that's over before opening costs nothing" {
   surveys[1].sightings[1].state = none
   kiosk.read("home", on(2, 11h))
   surveys.push(kiosk.survey(on(3)))
-  history = build(surveys.size, Zone.new_utc(), position => surveys[position], daytime())
-  expect history.verdict(["Ferry"], time.date(on(2))) == verdict
+  history = history_of(surveys, daytime())
+  expect history.verdict(["Ferry"], date_of(2)) == verdict
 }
 
 // Returns Mill's verdict for day 2. Each survey has its time, and whether Mill was in the menu.
@@ -172,8 +180,7 @@ fn mill_day(surveys: [(Moment, Bool)]) -> Verdict {
     taken.push(kiosk.survey(at))
   }
 
-  build(taken.size, Zone.new_utc(), position => taken[position], daytime())
-    .verdict(["Mill"], time.date(on(2)))
+  history_of(taken, daytime()).verdict(["Mill"], date_of(2))
 }
 
 test "a day out of the menu while open isn't quiet, though the menu changed while closed" {
@@ -206,8 +213,8 @@ test "a read on the first survey's day follows the rules for shared files, sweep
   )
   kiosk = Kiosk("! decoy\nFerry\n - film\n - map\nTown\n - map")
   reads: List<Read> = [(path, at), ("decoy", decoy_read)]
-  history = history_of(kiosk, reads, [on(1, 18h), on(2)], Zone.new_utc(), daytime())
-  day = time.date(on(1))
+  history = history_after(kiosk, reads, [on(1, 18h), on(2)], daytime())
+  day = date_of(1)
   expect history.verdict(["Ferry"], day) == verdict
   expect history.days_set_aside(["Ferry"], [day]).has(day) == is_set_aside
 }
@@ -216,23 +223,22 @@ test "if the first survey runs past midnight, a visit before it is before the pe
   var kiosk = Kiosk(outline)
   kiosk.read("film", on(1, 11h))
   surveys = [Survey { ..kiosk.survey(on(2) - 1s), finished: on(2, 1s) }, kiosk.survey(on(3))]
-  history = build(2, Zone.new_utc(), position => surveys[position])
+  history = history_of(surveys)
   expect history.verdict(["Ferry"], history.first_day) == partial
-  expect history.last_opened_before(["Ferry"], history.first_day) == time.date(on(1))
+  expect history.last_opened_before(["Ferry"], history.first_day) == date_of(1)
 }
 
 // Returns when Ferry was last opened before day 4. The surveys are on days `first` to 5.
 fn ferry_last_opened(reads: [Read], first: Int, hours: Hours = :always) -> Date? {
   kiosk = Kiosk("! decoy\n- home\nFerry\n - film\n - caption\n - map\nTown\n - map", :every_read)
   surveys = [1, 2, 3, 4, 5].filter(day => day >= first).map(day => on(day, 5m))
-  history_of(kiosk, reads, surveys, Zone.new_utc(), hours)
-    .last_opened_before(["Ferry"], time.date(on(4)))
+  history_after(kiosk, reads, surveys, hours).last_opened_before(["Ferry"], date_of(4))
 }
 
 test "a story was last opened on the day of its latest read before the limit" {
   first = each(1..=5)
   (at, day) = each((on(1, 10h), 2), (on(4) - 1us, 3), (on(4), 2), (on(4, 11h), 2))
-  expect ferry_last_opened([("film", on(2, 11h)), ("caption", at)], first) == time.date(on(day))
+  expect ferry_last_opened([("film", on(2, 11h)), ("caption", at)], first) == date_of(day)
   expect ferry_last_opened([], first) is none
 }
 
@@ -244,8 +250,7 @@ test "a shared file, a swept day and a closed moment don't say when a story was 
   )
   first = each(1..=5)
   expect ferry_last_opened(passed_over, first, daytime()) is none
-  expect ferry_last_opened(passed_over + [("film", on(2, 11h))], first, daytime())
-    == time.date(on(2))
+  expect ferry_last_opened(passed_over + [("film", on(2, 11h))], first, daytime()) == date_of(2)
 }
 
 // A backup on day -50 would have left just the same access times.
@@ -257,9 +262,9 @@ test "an old read looks swept if every other file has been read since" {
     ("wheel", on(wheel_read)),
     ("home", on(0)),
   ]
-  history = history_of(Kiosk(outline), reads, [on(1), on(2)], Zone.new_utc())
-  expect history.last_opened_before(["Ferry"], time.date(on(1)))
-    == if is_given { time.date(on(-50)) } else { none }
+  history = history_after(Kiosk(outline), reads, [on(1), on(2)])
+  expect history.last_opened_before(["Ferry"], date_of(1))
+    == if is_given { date_of(-50) } else { none }
 }
 
 // The rest of this file plays out what really happens at a kiosk, and holds the verdicts to that.
@@ -280,8 +285,6 @@ table Place  | at: Duration | before: Duration | after: Duration {
   chile_out  | 3h           | -3h              | -4h
   st_johns   | 151m         | -150m            | -210m
 }
-
-fn offset_of(ahead: Duration) -> zone.Offset { zone.Offset { seconds: ahead.seconds(), name: "" } }
 
 fn Place.zone(self) -> Zone {
   Zone.from_changes(offset_of(@before), [(on(4, @at), offset_of(@after))])
@@ -481,7 +484,7 @@ fn World.play(edit self, event: Event) {
 }
 
 fn World.history(self, hours: Hours = :always) -> History {
-  build(@surveys.size, @place.zone(), position => @surveys[position], hours)
+  history_of(@surveys, hours, @place.zone())
 }
 
 fn expect_true_verdicts(setup: Setup, events: [Event]) {
@@ -505,7 +508,7 @@ fn expect_true_verdicts(setup: Setup, events: [Event]) {
   // A day on which visitors couldn't find a story doesn't count against it. Days 3 and 4 in
   // St John's each come in two pieces, and can count if it was in the menu for one of them.
   for day in world.days_without_mill {
-    if setup.place == :st_johns and time.date(on(3)) <= day <= time.date(on(4)) { continue }
+    if setup.place == :st_johns and date_of(3) <= day <= date_of(4) { continue }
     expect history.verdict(["Mill"], day) != :unopened
   }
 }
@@ -611,7 +614,7 @@ test "a file that's replaced behind a backup disguises it only if no earlier rea
     :next_day,
   ]
   for event in events { world.play(event) }
-  expect world.history().verdict(["Ferry"], time.date(on(1))) == verdict
+  expect world.history().verdict(["Ferry"], date_of(1)) == verdict
 }
 
 test "a link that changes during a survey proves no visit" {
@@ -669,9 +672,9 @@ test "a denied path can make a sweep of visits on a day outside its survey's rea
   if is_denied { kiosk.denied = ["9"] }
   surveys.push(kiosk.survey(on(3, 5m)))
 
-  history = build(surveys.size, Zone.new_utc(), position => surveys[position])
-  expect history.verdict(["S0"], time.date(on(1))) == verdict
-  expect report.unexamined_paths(history, [time.date(on(1))]) == []
+  history = history_of(surveys)
+  expect history.verdict(["S0"], date_of(1)) == verdict
+  expect report.unexamined_paths(history, [date_of(1)]) == []
 }
 
 type Hour = Int where 0 <= it <= 23

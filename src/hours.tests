@@ -1,7 +1,5 @@
 import ./hours_file { parse }
-import ./kiosk { on }
-
-fn zone_of(rule: Str) -> Zone { zone.parse_posix(rule) else panic("it's a valid rule") }
+import ./kiosk { HoursAhead, date_of, offset_of, on, zone_of }
 
 // The clocks change at 01:00 UTC on March 28 and October 31, which are days 28 and 245.
 fn berlin() -> Zone { zone_of("CET-1CEST,M3.5.0,M10.5.0/3") }
@@ -9,7 +7,7 @@ fn berlin() -> Zone { zone_of("CET-1CEST,M3.5.0,M10.5.0/3") }
 // Returns the open days among March 1 to 9, which start on a Monday.
 fn open_days(text: Str) -> List<Int> {
   week: List<Int> = [1, 2, 3, 4, 5, 6, 7, 8, 9]
-  week.filter(day => not parse(text).is_closed_on(time.date(on(day)), berlin()))
+  week.filter(day => not parse(text).is_closed_on(date_of(day), berlin()))
 }
 
 test "ranges include both ends, and a day that no line covers is closed" {
@@ -42,16 +40,15 @@ test "a time that the clocks show twice is open both times" {
     == [true, false, true, false]
   expect hours.open_days_of(Span { from: on(245, 30m), to: on(245, 74m) }, berlin()) == []
   expect hours.open_days_of(Span { from: on(245, 45m), to: on(245, 100m) }, berlin())
-    .has(time.date(on(245)))
+    .has(date_of(245))
 }
 
 test "a day is closed if the clocks skip all of its hours" {
-  expect parse("Sun 02:00-03:00").is_closed_on(time.date(on(28)), berlin())
-  expect not parse("Sun 02:00-03:01").is_closed_on(time.date(on(28)), berlin())
+  expect parse("Sun 02:00-03:00").is_closed_on(date_of(28), berlin())
+  expect not parse("Sun 02:00-03:01").is_closed_on(date_of(28), berlin())
 }
 
 type HalfHours = Int where 0 <= it <= 47
-type Ahead = Int where -12 <= it <= 14
 type Jump = Int where -4 <= it <= 4
 
 fn clock_text(half_hours: Int) -> Text {
@@ -60,7 +57,7 @@ fn clock_text(half_hours: Int) -> Text {
 
 test "a span's open days are those found by watching the clock" (
   ends: (HalfHours, HalfHours),
-  ahead: Ahead,
+  ahead: HoursAhead,
   jump: Jump,
   change_time: HalfHours,
   lead: HalfHours,
@@ -69,9 +66,7 @@ test "a span's open days are those found by watching the clock" (
   (start, end) = (min(ends.0, ends.1), max(ends.0, ends.1) + 1)
   hours = parse("Tue-Wed {clock_text(start)}-{clock_text(end)}")
   (change, before, after) = (on(3, 30m * change_time), 1h * ahead, 1h * ahead + 30m * jump)
-  local = Zone.from_changes(zone.Offset { seconds: before.seconds(), name: "" }, [
-    (change, zone.Offset { seconds: after.seconds(), name: "" }),
-  ])
+  local = Zone.from_changes(offset_of(before), [(change, offset_of(after))])
 
   from = change - 30m * lead
   var expected = Set<Date>()

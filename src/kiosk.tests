@@ -1,5 +1,7 @@
-// A pretend kiosk for the other tests, whose access times move as Linux would move them.
+// A pretend kiosk for the other tests, whose access times move as Linux would move them, and the
+// dates and time zones that they share.
 import time
+import zone { Zone }
 import ./menu
 import ./mounts { Recording }
 import ./survey { FileId, FileState, Sighting, Survey }
@@ -8,6 +10,16 @@ import ./survey { FileId, FileState, Sighting, Survey }
 pub fn on(day: Int, time_of_day: Duration = 0s) -> Moment {
   time.Date { year: 2027, month: 2, day: 28 }.start_of_day() + 24h * day + time_of_day
 }
+
+pub fn date_of(day: Int) -> time.Date { time.date(on(day)) }
+
+pub type HoursAhead = Int where -12 <= it <= 14  // of UTC
+
+pub fn offset_of(ahead: Duration) -> zone.Offset {
+  zone.Offset { seconds: ahead.seconds(), name: "" }
+}
+
+pub fn zone_of(rule: Str) -> Zone { zone.parse_posix(rule) else panic("it's a valid rule") }
 
 pub data Kiosk {
   outline: Text,

@@ -1,6 +1,5 @@
 import time
-import zone
-import ./kiosk { Kiosk, on }
+import ./kiosk { Kiosk, date_of, on, zone_of }
 import ./mounts { Recording }
 
 // The film was copied in on day -100, and the survey starts on day 1.
@@ -24,7 +23,7 @@ test "an access time is a read if it's after the ctime, and not after the survey
 
 test "an access time on a frozen or FAT disk is no read" {
   expect ferry_days(survey_with(on(-9), each(:frozen, :date_only))) == []
-  expect ferry_days(survey_with(on(-9), each(:every_read, :daily, :lossy))) == [time.date(on(-9))]
+  expect ferry_days(survey_with(on(-9), each(:every_read, :daily, :lossy))) == [date_of(-9)]
 }
 
 test "a file that's shared, or may be, shows no read" {
@@ -39,6 +38,5 @@ test "a file that's shared, or may be, shows no read" {
 }
 
 test "a read's day is the museum's" {
-  tokyo = zone.parse_posix("JST-9") else panic("it's a valid rule")
-  expect ferry_days(survey_with(on(-9, 16h)), tokyo) == [time.date(on(-8))]
+  expect ferry_days(survey_with(on(-9, 16h)), zone_of("JST-9")) == [date_of(-8)]
 }

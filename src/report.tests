@@ -1,16 +1,14 @@
 import time
 import zone { Zone }
-import ./kiosk { Kiosk, on }
+import ./history { history_of }
+import ./kiosk { HoursAhead, Kiosk, date_of, offset_of, on }
 import ./survey { Survey }
-
-fn date(day: Int) -> Date { time.date(on(day)) }
 
 // The surveys are on days 1 to 6, and Mill is taken off the menu after the second.
 fn six_days() -> History {
-  history.build(6, Zone.new_utc(), position => {
-    Kiosk(if position < 2 { "Mill\n - wheel\nFerry\n - film" } else { "Ferry\n - film" })
-      .survey(on(position + 1))
-  })
+  history_of(Kiosk("Mill\n - wheel\nFerry\n - film").survey_daily(1, 6, (kiosk, day) => {
+    if day == 2 { kiosk.outline = "Ferry\n - film" }
+  }))
 }
 
 test "neglect takes enough days that could be judged" {
@@ -22,23 +20,22 @@ test "neglect takes enough days that could be judged" {
 
 test "a period includes both of its ends, and stays within the surveys" {
   expect period(six_days(), none, none).size == 6
-  expect period(six_days(), date(2), date(3)) == [date(2), date(3)]
-  expect period(six_days(), date(6), date(900)) == [date(6)]
-  expect period(six_days(), date(3), date(2)) == []
+  expect period(six_days(), date_of(2), date_of(3)) == [date_of(2), date_of(3)]
+  expect period(six_days(), date_of(6), date_of(900)) == [date_of(6)]
+  expect period(six_days(), date_of(3), date_of(2)) == []
 }
 
 test "a story that has left the menu is listed only for the days that it was there" {
-  expect rows(six_days(), [date(2)], 7).map(row => (row.trail[0], row.is_in_menu))
+  expect rows(six_days(), [date_of(2)], 7).map(row => (row.trail[0], row.is_in_menu))
     == [("Ferry", true), ("Mill", false)]
-  expect rows(six_days(), [date(4)], 7).map(row => row.trail[0]) == ["Ferry"]
+  expect rows(six_days(), [date_of(4)], 7).map(row => row.trail[0]) == ["Ferry"]
 }
 
 test "stories that have left the menu keep their order, whichever was opened first" {
   var kiosk = Kiosk("Mill\n - wheel\nFerry\n - film")
   kiosk.read(each("wheel", "film"), on(1, 11h))
-  surveys = [kiosk.survey(on(1, 18h)), Kiosk("Nets").survey(on(2))]
-  past = history.build(2, Zone.new_utc(), position => surveys[position])
-  expect rows(past, [date(1)], 7).map(row => row.trail[0]) == ["Nets", "Mill", "Ferry"]
+  past = history_of([kiosk.survey(on(1, 18h)), Kiosk("Nets").survey(on(2))])
+  expect rows(past, [date_of(1)], 7).map(row => row.trail[0]) == ["Nets", "Mill", "Ferry"]
 }
 
 // These are in byte order, which is neither the alphabet's nor that of the numbers.
@@ -49,16 +46,17 @@ table Denied | path: Str {
   school     | "école"
 }
 
-type Hours = Int where 0 <= it <= 60
-type Offset = Int where -12 <= it <= 14
+type UpToSixty = Int where 0 <= it <= 60
 type DayNumber = Int where 0 <= it <= 12
-type Round { pause: Hours, length: Hours, denied: List<Denied> }
+
+// One survey. The pause before it is in hours, and its length is in steps of three minutes.
+type Round { pause: UpToSixty, length: UpToSixty, denied: List<Denied> }
 
 test "a period's unexamined paths are those of the surveys that reach it" (
   first: Round,
   second: Round,
   rest: List<Round>,
-  ahead: Offset,
+  ahead: HoursAhead,
   from: DayNumber,
   length: DayNumber,
 ) {
@@ -71,7 +69,7 @@ test "a period's unexamined paths are those of the surveys that reach it" (
     surveys.push(survey)
   }
 
-  days = date(from).through(date(from + length))
+  days = date_of(from).through(date_of(from + length))
   var expected = List<(Text, Date)>()
   for denied in Denied.all {
     var latest: Date? = none
@@ -86,7 +84,6 @@ test "a period's unexamined paths are those of the surveys that reach it" (
     if latest is some(day) { expected.push((denied.path, day)) }
   }
 
-  local = Zone.from_changes(zone.Offset { seconds: 3600 * ahead, name: "" }, [])
-  past = history.build(surveys.size, local, position => surveys[position])
-  expect unexamined_paths(past, days) == expected
+  local = Zone.from_changes(offset_of(1h * ahead), [])
+  expect unexamined_paths(history_of(surveys, local: local), days) == expected
 }

@@ -8,13 +8,8 @@ fn sweeps_in(
   recording: Recording = :daily,
   events: fn(edit Kiosk, Int),
 ) -> List<Sweep> {
-  var kiosk = Kiosk(outline, recording), log = ReadLog()
-  log.add(kiosk.survey(on(1)))
-  for day in 1..=2 {
-    events(edit kiosk, day)
-    log.add(kiosk.survey(on(day + 1)))
-  }
-
+  var log = ReadLog()
+  for survey in Kiosk(outline, recording).survey_daily(1, 3, events) { log.add(survey) }
   find(log)
 }
 

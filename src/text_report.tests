@@ -1,26 +1,21 @@
-import time
-import zone { Zone }
 import ./csv_report
-import ./kiosk { Kiosk, on }
+import ./history { history_of }
+import ./kiosk { Kiosk, date_of, on }
 
 // The surveys run from March 29 to April 3. Ferry is opened `visits` times on April 1, and Mill is
 // taken off the menu on that day.
 fn turn_of_month(visits: Int) -> History {
-  var kiosk = Kiosk("- home\nHarbor\n Ferry\n  - film\nTown\n Mill\n  - wheel", :every_read)
-  history.build(6, Zone.new_utc(), position => {
-    day = 29 + position
-    taken = kiosk.survey(on(day))
+  start = Kiosk("- home\nHarbor\n Ferry\n  - film\nTown\n Mill\n  - wheel", :every_read)
+  history_of(start.survey_daily(29, 34, (kiosk, day) => {
     kiosk.read("home", on(day, 8h))
     if day == 32 {
       for visit in 0..visits { kiosk.read("film", on(day, 10h + 5m * visit)) }
       kiosk.outline = "- home\nHarbor\n Ferry\n  - film"
     }
-
-    taken
-  })
+  }))
 }
 
-fn all_days() -> List<Date> { time.date(on(29)).through(time.date(on(34))) }
+fn all_days() -> List<Date> { date_of(29).through(date_of(34)) }
 
 test "each month's calendar has its own days' marks" {
   expected = """
