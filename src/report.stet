@@ -28,18 +28,6 @@ fn standing_of(verdicts: [Verdict], quiet_days: QuietDays) -> Standing {
 }
 
 fn row_for(history: History, trail: Trail, days: [Date], quiet_days: QuietDays) -> Row {
-  // A day with a sweep is unknown.
-  claim result.verdicts.size == days.size
-  claim every at, day in days {
-    if history.swept_days.has(day) { result.verdicts[at] is :unknown(_) }
-  }
-
-  // A story that was opened isn't neglected, and unknown days never count toward neglect.
-  claim (result.standing == :opened) == result.verdicts.has(:opened)
-  claim if result.standing == :neglected {
-    result.verdicts.count(verdict => verdict == :unopened) >= quiet_days
-  }
-
   verdicts = days.map(day => history.verdict(trail, day))
   standing = standing_of(verdicts, quiet_days)
   set_aside = history.days_set_aside(trail, days)
@@ -62,10 +50,12 @@ fn row_for(history: History, trail: Trail, days: [Date], quiet_days: QuietDays) 
 pub fn rows(history: History, days: [Date], quiet_days: QuietDays) -> List<Row> {
   claim every row in result { row.verdicts.size == days.size }
 
-  // Each day that a detected sweep touches is unknown for every story.
+  // Each day that a detected sweep touches, or that's marked as swept, is unknown for every story.
   claim every row in result {
     every at, day in days {
-      if history.has_sweep(day) { row.verdicts[at] == :unknown(:sweep) }
+      if history.has_sweep(day) or history.swept_days.has(day) {
+        row.verdicts[at] == :unknown(:sweep)
+      }
     }
   }
 

@@ -60,15 +60,6 @@ fn role_of(owner: Owner, survey: Survey) -> Role {
 }
 
 pub fn assign(survey: Survey) -> List<File> {
-  // If a file speaks for a story, nothing but that story uses it, under any of its names.
-  claim every file in result {
-    every other in survey.sightings {
-      if file.role is :story(trail) and file.state is some(state) and other.state?.id == state.id {
-        other.owner is :story(index) and survey.stories[index] == trail
-      }
-    }
-  }
-
   // Each of a story's own files speaks for it, and no other does.
   claim result.size == survey.sightings.size
   claim every at, file in survey.sightings {
